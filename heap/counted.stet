@@ -1,0 +1,59 @@
+// Defines a step: one read or one write of a 32-bit word of bookkeeping, or one bit scan.
+//
+// The allocator keeps all of its state in the types below. Their fields are private, so it can't
+// touch a word without paying for it.
+
+// Counts the steps of one call.
+pub type Meter { pub readonly steps: Int }
+
+pub fn Meter.new() -> Meter { Meter { steps: 0 } }
+
+// Returns the position of the lowest bit that's set.
+pub inline fn Meter.lowest_bit(edit self, bits: u32) -> Int {
+  require bits != 0
+
+  @steps += 1
+  bits.trailing_zeros()
+}
+
+// Returns the position of the highest bit that's set.
+pub inline fn Meter.highest_bit(edit self, bits: u32) -> Int {
+  require bits != 0
+
+  @steps += 1
+  31 - bits.leading_zeros()
+}
+
+// A word outside the arena, such as a bitmap or the head of a list.
+pub type Word { value: u32 }
+
+pub fn Word.zero() -> Word { Word { value: 0 } }
+
+pub inline fn Word.get(self, edit meter: Meter) -> u32 {
+  meter.steps += 1
+  @value
+}
+
+pub inline fn Word.set(edit self, value: u32, edit meter: Meter) {
+  meter.steps += 1
+  @value = value
+}
+
+// The arena's bytes, which hold the blocks' headers and links as well as their contents.
+pub type Memory { bytes: List<u8> }
+
+// The bytes don't start as zeros, since the system could then put off finding their pages until the
+// control loop first touched them.
+pub fn Memory.new(size: Size) -> Memory { Memory { bytes: List.filled(size, u8(0xa5)) } }
+
+pub inline fn Memory.size(self) -> Size { @bytes.size }
+
+pub inline fn Memory.load(self, at: Int, edit meter: Meter) -> u32 {
+  meter.steps += 1
+  @bytes.load_le32(at)
+}
+
+pub inline fn Memory.store(edit self, at: Int, value: u32, edit meter: Meter) {
+  meter.steps += 1
+  @bytes.store_le32(at, value)
+}
