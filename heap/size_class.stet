@@ -1,0 +1,42 @@
+// Sorts blocks into classes by size. Each power of two is a row, which is cut into 32 columns of
+// equal width. Spans under 256 bytes share row 0, so below 512 every span has a class to itself.
+import ./counted { Meter }
+
+pub const alignment = 8
+pub const columns = 32
+pub const rows = 25
+pub const class_count = rows * columns
+
+// The size of a whole block in bytes, with its header.
+pub type Span = Int where 0 <= it < 1 << 32
+
+// A row times `columns`, plus a column.
+pub type Class = Int where 0 <= it < class_count
+
+pub inline fn class_of(span: Span, edit meter: Meter) -> Class {
+  claim least_span(result) <= span < least_span(result + 1)
+
+  // Setting bit 8 gives row 0 the same width of column as row 1, with no branch. The six bits from
+  // the highest down are 32 plus the column, and that 32 carries into the row.
+  highest = meter.highest_bit(u32(span) | 256)
+  (highest - 8) * columns + (span >> (highest - 5))
+}
+
+// The smallest span in a class.
+pub spec fn least_span(class: Int) -> Int {
+  if class < columns { return class * alignment }
+  power = 128 << (class / columns)
+  power + class % columns * (power / columns)
+}
+
+// Any block in a higher class is large enough for a request.
+pub proof fn classes_are_in_order(lower: Class, higher: Class) {
+  require lower < higher
+
+  claim least_span(lower + 1) <= least_span(higher)
+}
+
+// Passing over the rest of a request's own class loses little.
+pub proof fn classes_are_narrow(class: Class) {
+  claim least_span(class + 1) - least_span(class) <= max(alignment, least_span(class) / 32)
+}
