@@ -57,3 +57,6 @@ pub inline fn Memory.store(edit self, at: Int, value: u32, edit meter: Meter) {
   meter.steps += 1
   @bytes.store_le32(at, value)
 }
+
+// Lends a block's contents to its owner. They aren't bookkeeping, so they cost no steps.
+pub inline fn Memory.contents(self, at: Int, size: Int) -> edit [u8] { @bytes[at..at + size] }

@@ -1,0 +1,33 @@
+// Records which offsets are those of live blocks, with one bit for each aligned offset. A header
+// couldn't tell us that, since a caller's own data can look just like one.
+import ./counted { Meter, Word }
+import ./layout { Offset }
+import ./size_class { alignment }
+
+const bytes_per_word = 32 * alignment
+
+pub type LiveMap { words: List<Word> }
+
+pub fn LiveMap.new(capacity: Size) -> LiveMap {
+  LiveMap { words: List.filled(capacity.ceil_div(bytes_per_word), Word.zero()) }
+}
+
+// Accepts any number as an offset.
+pub inline fn LiveMap.has(self, offset: Int, edit meter: Meter) -> Bool {
+  @covers(offset) and (@words[offset / bytes_per_word].get(edit meter) & bit_for(offset)) != 0
+}
+
+pub inline fn LiveMap.add(edit self, block: Offset, edit meter: Meter) {
+  edit word = @words[block / bytes_per_word]
+  word.set(word.get(edit meter) | bit_for(block), edit meter)
+}
+
+inline fn LiveMap.covers(self, offset: Int) -> Bool {
+  offset >= 0 and offset % alignment == 0 and offset / bytes_per_word < @words.size
+}
+
+inline fn bit_for(offset: Int) -> u32 {
+  require offset >= 0
+
+  u32(1) << (offset / alignment % 32)
+}
