@@ -6,8 +6,8 @@ pub module
 import ./heap/counted { Memory, Meter }
 import ./heap/free_lists { FreeLists }
 import ./heap/layout {
-  Offset, follows_free_flag, footer_before, free_flag, header_size, min_span, no_block, size_at,
-  span_in, tag_at,
+  Offset, follows_free, follows_free_flag, footer_before, free_flag, header_size, is_free, min_span,
+  no_block, size_at, span_in, tag_at,
 }
 import ./heap/live_map { LiveMap }
 import ./heap/size_class { Span, alignment, class_of }
@@ -27,6 +27,26 @@ pub data NoRoom { size: Int, steps: Int }
 
 NoRoom is Shown {
   fn text(self) -> Text { "the arena has no room for a block of size {@size}" }
+}
+
+// No live block has this offset.
+pub data NotLive { offset: Int, steps: Int }
+
+NotLive is Shown {
+  fn text(self) -> Text { "no live block has offset {@offset}" }
+}
+
+// Where an arena's bytes are. The three totals add up to its capacity.
+pub data Survey {
+  live_blocks: Int = 0,
+  free_blocks: Int = 0,
+  // What the live blocks' owners asked for.
+  requested_bytes: Int = 0,
+  // The live blocks' headers and padding.
+  overhead_bytes: Int = 0,
+  free_bytes: Int = 0,
+  // The size of the largest free block, with its header.
+  largest_free_block: Int = 0,
 }
 
 // Creates an arena that's one free block. Its time grows with the capacity, so call it before the
@@ -79,12 +99,64 @@ pub fn Arena.allocate(edit self, size: Size) -> Allocation fails NoRoom {
   Allocation { offset: block, steps: meter.steps }
 }
 
+// Gives a block back, merges it with any free neighbours, and returns the steps that took.
+pub fn Arena.release(edit self, offset: Int) -> Int fails NotLive {
+  var meter = Meter.new()
+  if not @live.remove(offset, edit meter) { fail NotLive { offset, steps: meter.steps } }
+
+  var block = u32(offset)
+  tag = @memory.load(tag_at(block), edit meter)
+  var span = span_in(tag)
+  if @block_after(block, span) is some(next) {
+    next_tag = @memory.load(tag_at(next), edit meter)
+    if is_free(next_tag) {
+      @unlist(next, span_in(next_tag), edit meter)
+      span += span_in(next_tag)
+    } else {
+      @memory.store(tag_at(next), next_tag | follows_free_flag, edit meter)
+    }
+  }
+
+  if follows_free(tag) {
+    previous_span = @memory.load(footer_before(block), edit meter)
+    block -= previous_span
+    @unlist(block, previous_span, edit meter)
+    span += previous_span
+  }
+
+  @add_free_block(block, span, edit meter)
+  meter.steps
+}
+
 // Lends a live block's bytes, to read or to edit in place. There are exactly as many as were asked
 // for. Returns none if no live block has this offset.
 pub fn Arena.bytes(self, offset: Int) -> edit [u8]? {
   var meter = Meter.new()
   if not @live.has(offset, edit meter) { return none }
   @memory.contents(offset, @memory.load(size_at(u32(offset)), edit meter))
+}
+
+// Visits every block, so its time has no ceiling. Keep it out of the control loop.
+pub fn Arena.survey(self) -> Survey {
+  var survey = Survey {}, meter = Meter.new(), cursor: Offset? = header_size
+  while cursor is some(block) {
+    tag = @memory.load(tag_at(block), edit meter)
+    span = span_in(tag)
+    if is_free(tag) {
+      survey.free_blocks += 1
+      survey.free_bytes += span
+      survey.largest_free_block = max(survey.largest_free_block, span)
+    } else {
+      size = @memory.load(size_at(block), edit meter)
+      survey.live_blocks += 1
+      survey.requested_bytes += size
+      survey.overhead_bytes += span - size
+    }
+
+    cursor = @block_after(block, span)
+  }
+
+  survey
 }
 
 inline fn Arena.span_of(self, block: Offset, edit meter: Meter) -> Span {
@@ -102,4 +174,8 @@ inline fn Arena.add_free_block(edit self, block: Offset, span: Span, edit meter:
   @memory.store(tag_at(block), u32(span) | free_flag, edit meter)
   @memory.store(footer_before(Int(block) + span), u32(span), edit meter)
   @lists.push(edit @memory, class_of(span, edit meter), block, edit meter)
+}
+
+inline fn Arena.unlist(edit self, block: Offset, span: Span, edit meter: Meter) {
+  @lists.remove(edit @memory, class_of(span, edit meter), block, edit meter)
 }

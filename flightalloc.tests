@@ -34,3 +34,64 @@ test "only a live block's offset has bytes" (offset: Int) {
   live = arena.allocate(24).offset
   expect (arena.bytes(offset) is not none) == (offset == live)
 }
+
+fn one_free_block(capacity: Int) -> Survey {
+  Survey { free_blocks: 1, free_bytes: capacity, largest_free_block: capacity }
+}
+
+test "released blocks merge into one, in any order" {
+  var arena = Arena.new(96)
+  offsets = [arena.allocate(24).offset, arena.allocate(24).offset, arena.allocate(24).offset]
+  for index in each([0, 1, 2], [0, 2, 1], [1, 0, 2], [1, 2, 0], [2, 0, 1], [2, 1, 0]) {
+    _ = arena.release(offsets[index])
+  }
+
+  expect arena.survey() == one_free_block(96)
+  expect arena.allocate(88).offset == 8
+}
+
+test "a survey accounts for every byte" {
+  var arena = Arena.new(256)
+  first = arena.allocate(40).offset
+  _ = arena.allocate(3)
+  _ = arena.release(first)
+  expect arena.survey() == Survey {
+    live_blocks: 1,
+    free_blocks: 2,
+    requested_bytes: 3,
+    overhead_bytes: 13,
+    free_bytes: 240,
+    largest_free_block: 192,
+  }
+}
+
+test "a hole is reused by a request of the same size" {
+  var arena = Arena.new(1 << 16)
+  hole = arena.allocate(5000).offset
+  _ = arena.allocate(1)
+  _ = arena.release(hole)
+  expect arena.allocate(5000).offset == hole
+}
+
+test "a block can't be released twice" {
+  var arena = Arena.new(64)
+  offset = arena.allocate(8).offset
+  _ = arena.release(offset)
+  expect arena.release(offset) fails NotLive { offset: 8, .. }
+  expect arena.bytes(offset) is none
+  expect arena.survey() == one_free_block(64)
+}
+
+test "contents that look like a header aren't taken for a block" {
+  var arena = Arena.new(64)
+  offset = arena.allocate(32).offset
+  edit bytes = try arena.bytes(offset)
+  bytes.store_le32(0, 16)
+  bytes.store_le32(4, 8)
+  expect arena.release(offset + 8) fails NotLive { .. }
+}
+
+test "a refusal says what was asked" {
+  expect "{NoRoom { size: 9, steps: 4 }}" == "the arena has no room for a block of size 9"
+  expect "{NotLive { offset: 9, steps: 0 }}" == "no live block has offset 9"
+}

@@ -22,6 +22,16 @@ pub inline fn LiveMap.add(edit self, block: Offset, edit meter: Meter) {
   word.set(word.get(edit meter) | bit_for(block), edit meter)
 }
 
+// Returns false, and changes nothing, if no live block has this offset.
+pub inline fn LiveMap.remove(edit self, offset: Int, edit meter: Meter) -> Bool {
+  if not @covers(offset) { return false }
+  index = offset / bytes_per_word
+  bits = @words[index].get(edit meter)
+  if (bits & bit_for(offset)) == 0 { return false }
+  @words[index].set(bits & ~bit_for(offset), edit meter)
+  true
+}
+
 inline fn LiveMap.covers(self, offset: Int) -> Bool {
   offset >= 0 and offset % alignment == 0 and offset / bytes_per_word < @words.size
 }
