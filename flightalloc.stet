@@ -3,6 +3,7 @@
 
 pub module
 
+import cost
 import ./heap/counted { Memory, Meter }
 import ./heap/free_lists { FreeLists }
 import ./heap/layout {
@@ -11,6 +12,11 @@ import ./heap/layout {
 }
 import ./heap/live_map { LiveMap }
 import ./heap/size_class { Span, alignment, class_of }
+
+// The most steps that a call can take, whatever the arena's size or state, and even if it's
+// refused. A step is one read or write of a 32-bit word of bookkeeping, or one bit scan.
+pub const allocate_ceiling = 31
+pub const release_ceiling = 32
 
 // An arena's size in bytes. It has room for at least one block, and its offsets fit in 32 bits.
 pub type Capacity = Int
@@ -68,6 +74,15 @@ pub fn Arena.capacity(self) -> Size { @memory.size() }
 
 // Takes a block of `size` bytes, which may be 0. The bytes aren't cleared.
 pub fn Arena.allocate(edit self, size: Size) -> Allocation fails NoRoom {
+  claim if succeeds { result.steps <= allocate_ceiling }
+  claim if fails NoRoom(refusal) { refusal.steps <= allocate_ceiling }
+  claim if fails { identical(self, old self) }
+
+  // The compiler's own measure counts loops and copies, so no such work is hidden from the meter.
+  claim cost.steps() == 0
+  claim never allocates
+  claim never frees
+
   var meter = Meter.new()
   if size > @capacity() - header_size { fail NoRoom { size, steps: meter.steps } }
   needed = max(min_span, (header_size + size).round_up(alignment))
@@ -101,6 +116,13 @@ pub fn Arena.allocate(edit self, size: Size) -> Allocation fails NoRoom {
 
 // Gives a block back, merges it with any free neighbours, and returns the steps that took.
 pub fn Arena.release(edit self, offset: Int) -> Int fails NotLive {
+  claim if succeeds { result <= release_ceiling }
+  claim if fails NotLive(refusal) { refusal.steps <= release_ceiling }
+  claim if fails { identical(self, old self) }
+  claim cost.steps() == 0
+  claim never allocates
+  claim never frees
+
   var meter = Meter.new()
   if not @live.remove(offset, edit meter) { fail NotLive { offset, steps: meter.steps } }
 

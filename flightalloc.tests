@@ -95,3 +95,29 @@ test "a refusal says what was asked" {
   expect "{NoRoom { size: 9, steps: 4 }}" == "the arena has no room for a block of size 9"
   expect "{NotLive { offset: 9, steps: 0 }}" == "no live block has offset 9"
 }
+
+test "an allocation can reach its ceiling" {
+  // The hole is in the request's class but too small. So the block comes from another row, which
+  // it leaves empty, and what's split off starts a new list.
+  var arena = Arena.new(1 << 16)
+  hole = arena.allocate(1016).offset
+  _ = arena.allocate(1)
+  _ = arena.release(hole)
+  expect arena.allocate(1024).steps == allocate_ceiling
+}
+
+test "a release can reach its ceiling" {
+  // Both neighbours are free, and each is the only block in its row.
+  var arena = Arena.new(1 << 16)
+  first = arena.allocate(100).offset
+  second = arena.allocate(100).offset
+  _ = arena.release(first)
+  expect arena.release(second) == release_ceiling
+}
+
+test "a refusal reports its steps" {
+  var arena = Arena.new(64)
+  _ = arena.allocate(56)
+  expect arena.allocate(1) fails NoRoom { size: 1, steps: 4 }
+  expect arena.release(16) fails NotLive { offset: 16, steps: 1 }
+}
