@@ -78,6 +78,13 @@ pub fn Arena.allocate(edit self, size: Size) -> Allocation fails NoRoom {
   claim if fails NoRoom(refusal) { refusal.steps <= allocate_ceiling }
   claim if fails { identical(self, old self) }
 
+  // The new block is live, and every other offset is as live as it was.
+  claim if succeeds {
+    every other: Int {
+      @is_live(other) == (other == result.offset or (old self).is_live(other))
+    }
+  }
+
   // The compiler's own measure counts loops and copies, so no such work is hidden from the meter.
   claim cost.steps() == 0
   claim never allocates
@@ -119,6 +126,13 @@ pub fn Arena.release(edit self, offset: Int) -> Int fails NotLive {
   claim if succeeds { result <= release_ceiling }
   claim if fails NotLive(refusal) { refusal.steps <= release_ceiling }
   claim if fails { identical(self, old self) }
+
+  // Only a live block is released, and it's the only one that stops being live.
+  claim succeeds == (old self).is_live(offset)
+  claim every other: Int {
+    @is_live(other) == (other != offset and (old self).is_live(other))
+  }
+
   claim cost.steps() == 0
   claim never allocates
   claim never frees
@@ -150,11 +164,17 @@ pub fn Arena.release(edit self, offset: Int) -> Int fails NotLive {
   meter.steps
 }
 
+// Whether a block that hasn't been released has this offset.
+pub fn Arena.is_live(self, offset: Int) -> Bool {
+  var meter = Meter.new()
+  @live.has(offset, edit meter)
+}
+
 // Lends a live block's bytes, to read or to edit in place. There are exactly as many as were asked
 // for. Returns none if no live block has this offset.
 pub fn Arena.bytes(self, offset: Int) -> edit [u8]? {
+  if not @is_live(offset) { return none }
   var meter = Meter.new()
-  if not @live.has(offset, edit meter) { return none }
   @memory.contents(offset, @memory.load(size_at(u32(offset)), edit meter))
 }
 

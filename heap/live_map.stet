@@ -18,6 +18,8 @@ pub inline fn LiveMap.has(self, offset: Int, edit meter: Meter) -> Bool {
 }
 
 pub inline fn LiveMap.add(edit self, block: Offset, edit meter: Meter) {
+  require block % alignment == 0
+
   edit word = @words[block / bytes_per_word]
   word.set(word.get(edit meter) | bit_for(block), edit meter)
 }
