@@ -1,0 +1,59 @@
+// Makes the flight's calls to the arena, and records what they cost in steps and in space.
+import flightalloc { Arena, Capacity, Survey }
+
+// The cost of one kind of call.
+pub data Costs { calls: Int = 0, steps: Int = 0, worst: Int = 0 }
+
+fn Costs.add(edit self, steps: Int) {
+  @calls += 1
+  @steps += steps
+  @worst = max(@worst, steps)
+}
+
+pub data Record {
+  allocations: Costs = Costs {},
+  refusals: Costs = Costs {},
+  releases: Costs = Costs {},
+  // The most that was asked for and not yet released, at any moment.
+  peak_bytes: Int = 0,
+  // The end of the furthest block that was ever handed out.
+  high_water: Int = 0,
+  // The survey that found the most bytes in use.
+  fullest: Survey = Survey {},
+}
+
+pub type Recorder { pub readonly arena: Arena, pub readonly record: Record, bytes_in_use: Int }
+
+pub fn Recorder.new(capacity: Capacity) -> Recorder {
+  Recorder { arena: Arena.new(capacity), record: Record {}, bytes_in_use: 0 }
+}
+
+// Copies some bytes into a new block, and returns its offset, or none if there's no room.
+pub fn Recorder.store(edit self, contents: [u8]) -> Int? {
+  block = @arena.allocate(contents.size) catch refusal {
+    @record.refusals.add(refusal.steps)
+    return none
+  }
+
+  edit bytes = @arena.bytes(block.offset) else panic("a new block is live")
+  bytes.copy_from(contents)
+  @bytes_in_use += contents.size
+  @record.allocations.add(block.steps)
+  @record.peak_bytes = max(@record.peak_bytes, @bytes_in_use)
+  @record.high_water = max(@record.high_water, block.offset + contents.size)
+  block.offset
+}
+
+pub fn Recorder.contents(self, offset: Int) -> [u8] {
+  @arena.bytes(offset) else panic("the flight only reads blocks that it holds")
+}
+
+pub fn Recorder.release(edit self, offset: Int) {
+  @bytes_in_use -= @contents(offset).size
+  steps = @arena.release(offset) catch _ { panic("a block that has contents is live") }
+  @record.releases.add(steps)
+}
+
+pub fn Recorder.take_survey(edit self) {
+  if @bytes_in_use > @record.fullest.requested_bytes { @record.fullest = @arena.survey() }
+}

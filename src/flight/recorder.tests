@@ -1,0 +1,21 @@
+test "it records each kind of call, and the most space that was used" {
+  var recorder = Recorder.new(64)
+  first = try recorder.store("altitude!")
+  second = try recorder.store("yaw")
+  expect recorder.store("a reading that won't fit") is none
+  recorder.take_survey()
+  recorder.release(first)
+  recorder.take_survey()
+  expect recorder.contents(second) == "yaw"
+
+  record = recorder.record
+  expect record.allocations.calls == 2 and record.refusals.calls == 1 and record.releases.calls == 1
+  expect record.peak_bytes == 12 and record.high_water == 35
+  expect record.fullest.requested_bytes == 12 and record.fullest.overhead_bytes == 28
+}
+
+test "costs keep the total and the worst" {
+  var costs = Costs {}
+  for steps in [7, 30, 12] { costs.add(steps) }
+  expect costs == Costs { calls: 3, steps: 49, worst: 30 }
+}
