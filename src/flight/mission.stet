@@ -1,0 +1,122 @@
+// Flies the quadcopter, while its on-board tasks take and release blocks of very different sizes
+// and lifetimes. Every block is filled when it's taken, and checked when it's released.
+import flightalloc { Capacity, Survey }
+import random
+import ./quadcopter { Quadcopter, reading_size, ticks_per_second }
+import ./recorder { Record, Recorder }
+
+// Each task runs once in `period` ticks while the quadcopter is at least `height` metres up. It
+// takes `blocks` blocks, whose sizes and lifetimes in ticks are drawn from the given ranges.
+table Task | period: Int | height: F64 | blocks: Int | sizes: (Int, Int) | lives: (Int, Int) {
+  motors   | 1           | 0.0         | 4           | (8, 24)           | (1, 2)
+  gyro     | 1           | 0.0         | 8           | (24, 40)          | (1, 8)
+  log      | 1           | 0.0         | 1           | (20, 120)         | (100, 2000)
+  filter   | 2           | 0.0         | 3           | (200, 1800)       | (1, 4)
+  radio    | 2           | 0.0         | 1           | (16, 280)         | (5, 400)
+  lidar    | 10          | 2.0         | 1           | (1000, 12_000)    | (20, 150)
+  map      | 20          | 2.0         | 2           | (64, 4000)        | (500, 15_000)
+  camera   | 33          | 20.0        | 1           | (40_000, 160_000) | (50, 200)
+}
+
+// This is more than any block's lifetime.
+const calendar_size = 1 << 14
+
+// A block's contents are copied from this much noise, which is more than any block's size.
+const noise_size = 1 << 18
+
+const ticks_between_surveys = ticks_per_second / 4
+
+// A block that a task holds, and the part of the noise that it should still contain.
+data Held { offset: Int, start: Int, size: Int }
+
+pub data Outcome {
+  record: Record,
+  damaged_blocks: Int,
+  furthest_off_route: F64,
+  // The arena once everything has been released.
+  at_end: Survey,
+}
+
+type Mission {
+  recorder: Recorder,
+  quadcopter: Quadcopter,
+  rng: random.Rng,
+  noise: List<u8>,
+  // The blocks to release at each tick, which wraps around.
+  calendar: List<List<Held>>,
+  // The block that holds the last tick's sensor reading.
+  reading: Int? = none,
+  damaged_blocks: Int = 0,
+}
+
+fn Mission.new(capacity: Capacity, seed: Int) -> Mission {
+  var rng = random.new(seed)
+  noise = rng.bytes(noise_size)
+  Mission {
+    recorder: Recorder.new(capacity),
+    quadcopter: Quadcopter.new(),
+    rng,
+    noise,
+    calendar: List.filled(calendar_size, List<Held>()),
+  }
+}
+
+pub fn fly(ticks: Int, capacity: Capacity, seed: Int) -> Outcome {
+  var mission = Mission.new(capacity, seed), furthest_off_route = 0.0
+  for tick in 0..ticks {
+    mission.release_due(tick)
+    mission.control(tick)
+    for task in Task.all { mission.run(task, tick) }
+    if tick % ticks_between_surveys == 0 { mission.recorder.take_survey() }
+    furthest_off_route = max(furthest_off_route, mission.quadcopter.metres_off_route(tick))
+  }
+
+  mission.release_everything()
+  Outcome {
+    record: mission.recorder.record,
+    damaged_blocks: mission.damaged_blocks,
+    furthest_off_route,
+    at_end: mission.recorder.arena.survey(),
+  }
+}
+
+// A reading waits in the arena for a tick before the autopilot uses it. If there was no room for
+// it, the motors stay as they were.
+fn Mission.control(edit self, tick: Int) {
+  if @reading is some(offset) {
+    @quadcopter.steer(@recorder.contents(offset), tick)
+    @recorder.release(offset)
+  }
+
+  @quadcopter.drift(edit @rng)
+  var reading = [u8(0); reading_size]
+  @quadcopter.write_reading(edit reading)
+  @reading = @recorder.store(reading)
+}
+
+// A task that's refused a block does without it.
+fn Mission.run(edit self, task: Task, tick: Int) {
+  if tick % task.period != 0 or @quadcopter.height() < task.height { return }
+  for _ in 0..task.blocks {
+    size = @rng.between(task.sizes.0, task.sizes.1)
+    start = @rng.below(noise_size - size)
+    due = tick + @rng.between(task.lives.0, task.lives.1)
+    offset = @recorder.store(@noise[start..start + size]) else continue
+    @calendar[due % calendar_size].push(Held { offset, start, size })
+  }
+}
+
+fn Mission.release_due(edit self, tick: Int) {
+  while @calendar[tick % calendar_size].pop() is some(held) {
+    if @recorder.contents(held.offset) != @noise[held.start..held.start + held.size] {
+      @damaged_blocks += 1
+    }
+
+    @recorder.release(held.offset)
+  }
+}
+
+fn Mission.release_everything(edit self) {
+  if @reading.take() is some(offset) { @recorder.release(offset) }
+  for tick in 0..calendar_size { @release_due(tick) }
+}

@@ -1,0 +1,22 @@
+test "the calendar and the noise are large enough for every task" {
+  expect Task.all.all(task => 1 <= task.lives.0 and task.lives.1 < calendar_size)
+  expect Task.all.all(task => task.sizes.1 < noise_size)
+}
+
+test "a flight gives everything back unharmed, however short of room it is" {
+  capacity = each(16, 4096, 1 << 16, 1 << 22)
+  outcome = fly(6 * ticks_per_second, capacity, 1)
+  expect outcome.damaged_blocks == 0
+  expect outcome.record.releases.calls == outcome.record.allocations.calls
+  expect (outcome.record.refusals.calls == 0) == (capacity == 1 << 22)
+  expect outcome.at_end
+    == Survey { free_blocks: 1, free_bytes: capacity, largest_free_block: capacity }
+}
+
+test "a damaged block is noticed" {
+  var mission = Mission.new(4096, 1)
+  mission.run(:gyro, 0)
+  mission.noise.fill(0)  // The blocks no longer match what they were copied from.
+  mission.release_everything()
+  expect mission.damaged_blocks == 8
+}
