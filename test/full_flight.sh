@@ -1,0 +1,19 @@
+#!/bin/sh
+# Runs the built flight at its full size. It exits with 1 if the allocator breaks a promise.
+set -e
+
+report=$("$PROGRAM")
+echo "$report"
+requests=$(echo "$report" | sed -n 's/^Made \([0-9,]*\) requests.*/\1/p' | tr -d ,)
+test "$requests" -gt 30000000
+echo "$report" | grep -q '^refused  *0 '
+echo "$report" | grep -q '^Damaged blocks: 0$'
+echo "$report" | grep -q '^After the flight: 0 live blocks, 1 free block$'
+
+# An arena that's too small refuses many requests, and still keeps every promise.
+report=$("$PROGRAM" --arena 1000000 --seconds 300 --seed 2)
+echo "$report" | grep -q '^refused  *[1-9]'
+
+status=0
+"$PROGRAM" --arena 17 2>/dev/null || status=$?
+test "$status" -eq 2
