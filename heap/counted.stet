@@ -28,6 +28,7 @@ pub inline fn Meter.highest_bit(edit self, bits: u32) -> Int {
 pub type Word { value: u32 }
 
 pub fn Word.zero() -> Word { Word { value: 0 } }
+pub fn Word.ones() -> Word { Word { value: 0xffff_ffff } }
 
 pub inline fn Word.get(self, edit meter: Meter) -> u32 {
   meter.steps += 1

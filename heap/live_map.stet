@@ -6,22 +6,24 @@ import ./size_class { alignment }
 
 const bytes_per_word = 32 * alignment
 
+// A live block's bit is the one that's clear. If the map started as zeros, the system could put off
+// finding its pages until the control loop first touched them.
 pub type LiveMap { words: List<Word> }
 
 pub fn LiveMap.new(capacity: Size) -> LiveMap {
-  LiveMap { words: List.filled(capacity.ceil_div(bytes_per_word), Word.zero()) }
+  LiveMap { words: List.filled(capacity.ceil_div(bytes_per_word), Word.ones()) }
 }
 
 // Accepts any number as an offset.
 pub inline fn LiveMap.has(self, offset: Int, edit meter: Meter) -> Bool {
-  @covers(offset) and (@words[offset / bytes_per_word].get(edit meter) & bit_for(offset)) != 0
+  @covers(offset) and (@words[offset / bytes_per_word].get(edit meter) & bit_for(offset)) == 0
 }
 
 pub inline fn LiveMap.add(edit self, block: Offset, edit meter: Meter) {
   require block % alignment == 0
 
   edit word = @words[block / bytes_per_word]
-  word.set(word.get(edit meter) | bit_for(block), edit meter)
+  word.set(word.get(edit meter) & ~bit_for(block), edit meter)
 }
 
 // Returns false, and changes nothing, if no live block has this offset.
@@ -29,8 +31,8 @@ pub inline fn LiveMap.remove(edit self, offset: Int, edit meter: Meter) -> Bool 
   if not @covers(offset) { return false }
   index = offset / bytes_per_word
   bits = @words[index].get(edit meter)
-  if (bits & bit_for(offset)) == 0 { return false }
-  @words[index].set(bits & ~bit_for(offset), edit meter)
+  if (bits & bit_for(offset)) != 0 { return false }
+  @words[index].set(bits | bit_for(offset), edit meter)
   true
 }
 
