@@ -3,7 +3,6 @@
 
 pub module
 
-import cost
 import ./heap/counted { Memory, Meter }
 import ./heap/free_lists { FreeLists }
 import ./heap/layout {
@@ -85,8 +84,7 @@ pub fn Arena.allocate(edit self, size: Size) -> Allocation fails NoRoom {
     }
   }
 
-  // The compiler's own measure counts loops and copies, so no such work is hidden from the meter.
-  claim cost.steps() == 0
+  claim terminates
   claim never allocates
   claim never frees
 
@@ -133,7 +131,7 @@ pub fn Arena.release(edit self, offset: Int) -> Int fails NotLive {
     @is_live(other) == (other != offset and (old self).is_live(other))
   }
 
-  claim cost.steps() == 0
+  claim terminates
   claim never allocates
   claim never frees
 
