@@ -18,7 +18,7 @@ fn main() {
 
   // Each block takes half of what's left, so that every row is used.
   var offsets = List<Int>(), left = capacity
-  while left > 0 {
+  while left >= 16 {
     span = if left < 64 { left } else { (left / 2).round_down(8) }
     offset = arena.allocate(span - 8).offset
     check(offset == capacity - left + 8, "each block starts where the last one ended")
