@@ -12,3 +12,12 @@
 5. I'm never refused while a free block is 1/32 larger than the one that I need.
 6. Once I've released everything, the arena is one free block again.
 7. Releasing an offset that isn't a live block's is refused, and harms nothing.
+
+## Other rules
+- A request for 0 bytes gets a block of its own, with no bytes. A negative size is the caller's mistake, and panics.
+- A new block's bytes aren't cleared, and may hold what an earlier block did.
+- A block isn't split if less than 16 bytes would be left, so it can have 8 more bytes of padding.
+- An arena can't be copied. All of its memory is written when it's made, so that no later call is the first to touch a page.
+- The flight's "requests" are its allocations, refusals and releases together. Its "wasted" space is the furthest byte that any block reached, less the most bytes that were in use at once. It surveys the arena four times a simulated second.
+- In the flight, a task that's refused a block does without it, and the motors stay as they were if a reading is refused.
+- The flight exits with 1 if a call passed its ceiling, a block was damaged, or the arena didn't end as one free block. Refusals alone don't fail it. A bad option exits with 2.

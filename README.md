@@ -1,2 +1,88 @@
 # flightalloc
-A two-level segregated-fit allocator that counts its own steps. SPEC.md says what it's for.
+A two-level segregated-fit allocator for code that has a deadline, such as a quadcopter's control loop. It hands out blocks of a fixed arena by offset. However fragmented the arena is, **an allocation takes at most 31 steps and a release at most 32**, and each call reports how many it took.
+
+Add it to your project with `stet add PATH/TO/flightalloc local/flightalloc`, and then:
+
+    import local/flightalloc { Arena }
+
+    fn main() {
+      var arena = Arena.new(4096)
+      block = arena.allocate(5)
+      if edit arena.bytes(block.offset) is some(bytes) { bytes.copy_from("hover") }
+      steps = arena.release(block.offset)
+      Console.print("allocated in {block.steps} steps, and released in {steps}")
+    }
+
+demo/main.stet goes on to handle a refusal.
+
+| Call | What it does |
+|-|-|
+| `Arena.new(capacity)` | Makes an arena of 16 to 2^32 - 8 bytes, in multiples of 8. Check a number from outside with `Capacity.of(n)`. |
+| `allocate(size)` | Returns a new block's `offset` and the `steps` taken, or fails with `NoRoom`. |
+| `release(offset)` | Gives a block back and returns the steps taken, or fails with `NotLive`. |
+| `bytes(offset)` | Lends a live block's bytes, exactly as many as were asked for, to read or edit. |
+| `is_live(offset)` | Says whether a live block has that offset. |
+| `capacity()` | Returns the arena's size. |
+| `survey()` | Adds up the space that's in use, free, or spent on headers and padding. |
+
+Both failures carry their `steps` too, and the ceilings are `allocate_ceiling` and `release_ceiling`. `new` and `survey` have no ceiling, so keep them out of the control loop. Forget an offset once you've released it, since the next block may get the same one.
+
+## Steps and space
+A *step* is one read or one write of a 32-bit word of bookkeeping, or one bit scan. That covers headers, links, list heads and bitmaps. Arithmetic, comparisons and bounds checks are free, and a step isn't a unit of time, since any read may miss the cache.
+
+| The worst allocation | Steps | The worst release | Steps |
+|-|-:|-|-:|
+| Try the first block of its own class | 3 | Check the offset, and mark it released | 2 |
+| Scan the bitmaps for a larger block | 7 | Read its header | 1 |
+| Take that out of its list | 6 | Merge with the next block | 9 |
+| List what's split off | 11 | Merge with the previous block | 9 |
+| Write the header, and mark it live | 4 | List the merged block | 11 |
+
+Each power of two has 32 size classes. A block has an 8-byte header, is padded to a multiple of 8, and takes at least 16 bytes in all. Outside the arena there are 3.3 KB of list heads and bitmaps, and a map of live offsets that's 1/64 of the arena's size. heap/layout.stet draws a block.
+
+## The flight
+    stet build src/flight/main.stet -o tmp/flight
+    tmp/flight
+
+This flies a simulated quadcopter for 20 minutes at 1,000 ticks a second. Its autopilot steers by readings that pass through the arena, while eight tasks take blocks of 8 bytes to 160 KB, keep them for up to 15 seconds, and check their contents. The run takes about 1.6 seconds on the machine that it was written on, and prints:
+
+    Flew for 1200 s, at most 0.3 m off its route.
+    Made 38,847,332 requests of an arena of 4,194,304 bytes.
+
+    Steps            calls   mean  worst  ceiling
+    allocated   19,423,666   13.5     31       31
+    refused              0      -      -       31
+    released    19,423,666   14.0     32       32
+
+    Space over the whole flight      bytes
+    arena that was reached       3,301,017  100.0%
+    most in use at once          2,587,317   78.4%
+    wasted                         713,700   21.6%
+
+    Space at the fullest survey      bytes
+    in use                       2,545,853   60.7%
+    headers and padding             24,803    0.6%
+    largest free block           1,119,120   26.7%
+    other free blocks              504,528   12.0%
+
+    Damaged blocks: 0
+    After the flight: 0 live blocks, 1 free block
+
+`--seconds`, `--arena` and `--seed` change the flight. Try `tmp/flight --arena 2500000` to see requests refused.
+
+## What's proved
+- No allocation or release reports more steps than its ceiling, even if it's refused.
+- Both calls always end, and neither uses the heap.
+- A refused allocation or release leaves the arena exactly as it was.
+- A release is accepted exactly when its offset is live. It makes that offset stop being live, an allocation makes its offset live, and neither changes whether any other is.
+- Each block size falls in the class that covers it, and no class is wider than 8 bytes or 1/32 of its smallest size, whichever is more.
+
+These cover the calls that return or fail. That no call panics is only tested, and each index and sum that isn't proved safe is checked at run time.
+
+## What's only tested
+- Live blocks never overlap, and their contents stay untouched until they're released.
+- Once everything is released, the arena is one free block.
+- A request isn't refused while a free block is 1/32 larger than the one that it needs.
+- The steps that a call reports are all that it took, and both ceilings can be reached. The bookkeeping is private to heap/counted.stet, which counts each access.
+
+tests/model.tests checks the first three by making generated series of calls on both the arena and a plain list of blocks. The scripts in test/ run the whole flight, and work at the top of the largest arena, which takes 4 GiB of memory.
