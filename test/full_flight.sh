@@ -1,5 +1,6 @@
 #!/bin/sh
 # Runs the built flight at its full size. It exits with 1 if the allocator breaks a promise.
+# The two saved reports are the untuned program's.
 set -e
 
 report=$("$PROGRAM")
@@ -9,10 +10,12 @@ test "$requests" -gt 30000000
 echo "$report" | grep -q '^refused  *0 '
 echo "$report" | grep -q '^Damaged blocks: 0$'
 echo "$report" | grep -q '^After the flight: 0 live blocks, 1 free block$'
+echo "$report" | diff test/default_flight.txt -
 
 # An arena that's too small refuses many requests, and still keeps every promise.
 report=$("$PROGRAM" --arena 1000000 --seconds 300 --seed 2)
 echo "$report" | grep -q '^refused  *[1-9]'
+echo "$report" | diff test/cramped_flight.txt -
 
 status=0
 "$PROGRAM" --arena 17 2>/dev/null || status=$?
