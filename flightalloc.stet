@@ -6,8 +6,8 @@ pub module
 import ./heap/counted { Memory, Meter }
 import ./heap/free_lists { FreeLists }
 import ./heap/layout {
-  Offset, follows_free, follows_free_flag, footer_before, free_flag, header_size, is_free, min_span,
-  no_block, size_at, span_in, tag_at,
+  Block, block_at, offset_of, follows_free, follows_free_flag, footer_before, free_flag,
+  header_size, is_free, min_span, no_block, size_at, span_in, tag_at,
 }
 import ./heap/live_map { LiveMap }
 import ./heap/size_class { Span, alignment, class_of }
@@ -23,6 +23,7 @@ pub type Capacity = Int
 
 // It's unique so that a stray copy can't hand out the same offsets again.
 pub unique type Arena { memory: Memory, lists: FreeLists, live: LiveMap }
+  where memory.size() <= live.limit()
 
 // A new block's offset, which is a multiple of 8, and the steps that it took to allocate.
 pub data Allocation { offset: Int, steps: Int }
@@ -64,7 +65,7 @@ pub fn Arena.new(capacity: Capacity) -> Arena {
   }
 
   var meter = Meter.new()
-  arena.add_free_block(header_size, capacity, edit meter)
+  arena.add_free_block(0, capacity, edit meter)
   arena
 }
 
@@ -73,12 +74,12 @@ pub fn Arena.capacity(self) -> Size { @memory.size() }
 
 // Takes a block of `size` bytes, which may be 0. The bytes aren't cleared.
 pub fn Arena.allocate(edit self, size: Size) -> Allocation fails NoRoom {
-  claim if succeeds { result.steps <= allocate_ceiling }
-  claim if fails NoRoom(refusal) { refusal.steps <= allocate_ceiling }
-  claim if fails { identical(self, old self) }
+  tested claim if succeeds { result.steps <= allocate_ceiling }
+  tested claim if fails NoRoom(refusal) { refusal.steps <= allocate_ceiling }
+  tested claim if fails { identical(self, old self) }
 
   // The new block is live, and every other offset is as live as it was.
-  claim if succeeds {
+  tested claim if succeeds {
     every other: Int {
       @is_live(other) == (other == result.offset or (old self).is_live(other))
     }
@@ -90,7 +91,7 @@ pub fn Arena.allocate(edit self, size: Size) -> Allocation fails NoRoom {
 
   var meter = Meter.new()
   if size > @capacity() - header_size { fail NoRoom { size, steps: meter.steps } }
-  needed = max(min_span, (header_size + size).round_up(alignment))
+  needed = max(min_span, (header_size + size + alignment - 1) & ~(alignment - 1))
 
   // The first block in the request's own class is the closest fit, if it's large enough. Any block
   // in a higher class is sure to be.
@@ -105,7 +106,7 @@ pub fn Arena.allocate(edit self, size: Size) -> Allocation fails NoRoom {
 
   @lists.remove_head(edit @memory, class, block, edit meter)
   if span - needed >= min_span {
-    @add_free_block(u32(Int(block) + needed), span - needed, edit meter)
+    @add_free_block(block + needed, span - needed, edit meter)
     span = needed
   } else if @block_after(block, span) is some(next) {
     tag = @memory.load(tag_at(next), edit meter)
@@ -115,19 +116,19 @@ pub fn Arena.allocate(edit self, size: Size) -> Allocation fails NoRoom {
   // Free blocks are never neighbours, so this one doesn't follow one, and its tag has no flags.
   @memory.store(tag_at(block), u32(span), edit meter)
   @memory.store(size_at(block), u32(size), edit meter)
-  @live.add(block, edit meter)
-  Allocation { offset: block, steps: meter.steps }
+  @live.add(offset_of(block), edit meter)
+  Allocation { offset: offset_of(block), steps: meter.steps }
 }
 
 // Gives a block back, merges it with any free neighbours, and returns the steps that took.
 pub fn Arena.release(edit self, offset: Int) -> Int fails NotLive {
-  claim if succeeds { result <= release_ceiling }
-  claim if fails NotLive(refusal) { refusal.steps <= release_ceiling }
-  claim if fails { identical(self, old self) }
+  tested claim if succeeds { result <= release_ceiling }
+  tested claim if fails NotLive(refusal) { refusal.steps <= release_ceiling }
+  tested claim if fails { identical(self, old self) }
 
   // Only a live block is released, and it's the only one that stops being live.
-  claim succeeds == (old self).is_live(offset)
-  claim every other: Int {
+  tested claim succeeds == (old self).is_live(offset)
+  tested claim every other: Int {
     @is_live(other) == (other != offset and (old self).is_live(other))
   }
 
@@ -138,7 +139,7 @@ pub fn Arena.release(edit self, offset: Int) -> Int fails NotLive {
   var meter = Meter.new()
   if not @live.remove(offset, edit meter) { fail NotLive { offset, steps: meter.steps } }
 
-  var block = u32(offset)
+  var block: Block = block_at(offset)
   tag = @memory.load(tag_at(block), edit meter)
   var span = span_in(tag)
   if @block_after(block, span) is some(next) {
@@ -165,7 +166,7 @@ pub fn Arena.release(edit self, offset: Int) -> Int fails NotLive {
 // Whether a block that hasn't been released has this offset.
 pub fn Arena.is_live(self, offset: Int) -> Bool {
   var meter = Meter.new()
-  @live.has(offset, edit meter)
+  header_size <= offset <= @capacity() - (min_span - header_size) and @live.has(offset, edit meter)
 }
 
 // Lends a live block's bytes, to read or to edit in place. There are exactly as many as were asked
@@ -173,12 +174,12 @@ pub fn Arena.is_live(self, offset: Int) -> Bool {
 pub fn Arena.bytes(self, offset: Int) -> edit [u8]? {
   if not @is_live(offset) { return none }
   var meter = Meter.new()
-  @memory.contents(offset, @memory.load(size_at(u32(offset)), edit meter))
+  @memory.contents(offset, @memory.load(size_at(block_at(offset)), edit meter))
 }
 
 // Visits every block, so its time has no ceiling. Keep it out of the control loop.
 pub fn Arena.survey(self) -> Survey {
-  var survey = Survey {}, meter = Meter.new(), cursor: Offset? = header_size
+  var survey = Survey {}, meter = Meter.new(), cursor: Block? = 0
   while cursor is some(block) {
     tag = @memory.load(tag_at(block), edit meter)
     span = span_in(tag)
@@ -199,23 +200,27 @@ pub fn Arena.survey(self) -> Survey {
   survey
 }
 
-inline fn Arena.span_of(self, block: Offset, edit meter: Meter) -> Span {
+inline fn Arena.span_of(self, block: Block, edit meter: Meter) -> Span {
+  require block + min_span <= @capacity()
+
   span_in(@memory.load(tag_at(block), edit meter))
 }
 
 // Returns none for the last block in the arena.
-inline fn Arena.block_after(self, block: Offset, span: Span) -> Offset? {
-  next = Int(block) + span
-  if next < @capacity() { u32(next) } else { none }
+inline fn Arena.block_after(self, block: Block, span: Span) -> Block? {
+  next = block + span
+  if next + min_span <= @capacity() { next } else { none }
 }
 
 // Writes a free block's tag and footer, and lists it. Neither of its neighbours may be free.
-inline fn Arena.add_free_block(edit self, block: Offset, span: Span, edit meter: Meter) {
+inline fn Arena.add_free_block(edit self, block: Block, span: Span, edit meter: Meter) {
+  require span >= min_span, block + span <= @capacity()
+
   @memory.store(tag_at(block), u32(span) | free_flag, edit meter)
-  @memory.store(footer_before(Int(block) + span), u32(span), edit meter)
+  @memory.store(footer_before(block + span), u32(span), edit meter)
   @lists.push(edit @memory, class_of(span, edit meter), block, edit meter)
 }
 
-inline fn Arena.unlist(edit self, block: Offset, span: Span, edit meter: Meter) {
+inline fn Arena.unlist(edit self, block: Block, span: Span, edit meter: Meter) {
   @lists.remove(edit @memory, class_of(span, edit meter), block, edit meter)
 }

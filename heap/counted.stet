@@ -27,8 +27,7 @@ pub inline fn Meter.highest_bit(edit self, bits: u32) -> Int {
 // A word outside the arena, such as a bitmap or the head of a list.
 pub type Word { value: u32 }
 
-pub fn Word.zero() -> Word { Word { value: 0 } }
-pub fn Word.ones() -> Word { Word { value: 0xffff_ffff } }
+pub fn Word.new(value: u32) -> Word { Word { value } }
 
 pub inline fn Word.get(self, edit meter: Meter) -> u32 {
   meter.steps += 1
@@ -41,7 +40,7 @@ pub inline fn Word.set(edit self, value: u32, edit meter: Meter) {
 }
 
 // The arena's bytes, which hold the blocks' headers and links as well as their contents.
-pub type Memory { bytes: List<u8> }
+pub type Memory { bytes: List<u8> } where bytes.size < 1 << 32
 
 // The bytes don't start as zeros, since the system could then put off finding their pages until the
 // control loop first touched them.

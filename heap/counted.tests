@@ -1,5 +1,5 @@
 test "each read, write and scan is one step" {
-  var meter = Meter.new(), word = Word.zero(), memory = Memory.new(16)
+  var meter = Meter.new(), word = Word.new(0), memory = Memory.new(16)
   word.set(0b10100, edit meter)
   expect meter.steps == 1
   expect word.get(edit meter) == 0b10100 and meter.steps == 2

@@ -1,7 +1,7 @@
 // Keeps a doubly linked list of free blocks for each size class, and two levels of bitmaps that say
 // which lists have any. The links are inside the blocks. Nothing here walks a list.
 import ./counted { Memory, Meter, Word }
-import ./layout { Offset, next_at, no_block, previous_at }
+import ./layout { Block, next_at, no_block, previous_at }
 import ./size_class { Class, class_count, columns, rows }
 
 pub type FreeLists {
@@ -14,14 +14,14 @@ pub type FreeLists {
 
 pub fn FreeLists.new() -> FreeLists {
   FreeLists {
-    heads: [Word.zero(); class_count],
-    column_bits: [Word.zero(); rows],
-    row_bits: Word.zero(),
+    heads: [Word.new(u32(no_block)); class_count],
+    column_bits: [Word.new(0); rows],
+    row_bits: Word.new(0),
   }
 }
 
 // Returns the first block in a class, or `no_block`.
-pub inline fn FreeLists.head(self, class: Class, edit meter: Meter) -> Offset {
+pub inline fn FreeLists.head(self, class: Class, edit meter: Meter) -> Block {
   @heads[class].get(edit meter)
 }
 
@@ -42,17 +42,17 @@ pub inline fn FreeLists.push(
   edit self,
   edit memory: Memory,
   class: Class,
-  block: Offset,
+  block: Block,
   edit meter: Meter,
 ) {
   next = @heads[class].get(edit meter)
-  @heads[class].set(block, edit meter)
+  @heads[class].set(u32(block), edit meter)
   memory.store(next_at(block), next, edit meter)
-  memory.store(previous_at(block), no_block, edit meter)
+  memory.store(previous_at(block), u32(no_block), edit meter)
   if next == no_block {
     @mark_filled(class, edit meter)
   } else {
-    memory.store(previous_at(next), block, edit meter)
+    memory.store(previous_at(next), u32(block), edit meter)
   }
 }
 
@@ -61,7 +61,7 @@ pub inline fn FreeLists.remove(
   edit self,
   edit memory: Memory,
   class: Class,
-  block: Offset,
+  block: Block,
   edit meter: Meter,
 ) {
   previous = memory.load(previous_at(block), edit meter)
@@ -80,7 +80,7 @@ pub inline fn FreeLists.remove_head(
   edit self,
   edit memory: Memory,
   class: Class,
-  block: Offset,
+  block: Block,
   edit meter: Meter,
 ) {
   next = memory.load(next_at(block), edit meter)
@@ -88,7 +88,7 @@ pub inline fn FreeLists.remove_head(
   if next == no_block {
     @mark_empty(class, edit meter)
   } else {
-    memory.store(previous_at(next), no_block, edit meter)
+    memory.store(previous_at(next), u32(no_block), edit meter)
   }
 }
 

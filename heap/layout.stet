@@ -1,7 +1,7 @@
-// Where a block keeps its words. A block is named by the offset of its contents, just past its
-// header, so 0 can stand for no block.
+// Where a block keeps its words. Callers name a block by the offset of its contents. In here it's
+// named by where its header starts, so one comparison shows that its first words are in the arena.
 //
-//            -8    -4     0                        span - 8
+//            0     4      8                        span
 //     live   | tag | size | contents ...   padding |
 //     free   | tag | next | previous | ...  | span |
 //
@@ -9,9 +9,10 @@
 // word, so that the block after it can find where it starts.
 import ./size_class { Span, alignment }
 
-pub type Offset = u32
+// Where a block's header starts.
+pub type Block = Int where 0 <= it < 1 << 32
 
-pub const no_block: Offset = 0
+pub const no_block: Block = 0xffff_ffff
 pub const header_size = 8
 
 // A block needs room for four words once it's free.
@@ -20,13 +21,16 @@ pub const min_span = 16
 pub const free_flag: u32 = 1
 pub const follows_free_flag: u32 = 2
 
-pub inline fn tag_at(block: Offset) -> Int { Int(block) - 8 }
-pub inline fn size_at(block: Offset) -> Int { Int(block) - 4 }
-pub inline fn next_at(block: Offset) -> Int { Int(block) - 4 }
-pub inline fn previous_at(block: Offset) -> Int { Int(block) }
+pub inline fn offset_of(block: Block) -> Int { block + header_size }
+pub inline fn block_at(offset: Int) -> Block { offset - header_size }
+
+pub inline fn tag_at(block: Block) -> Int { block }
+pub inline fn size_at(block: Block) -> Int { block + 4 }
+pub inline fn next_at(block: Block) -> Int { block + 4 }
+pub inline fn previous_at(block: Block) -> Int { block + 8 }
 
 // The last word of the block that comes just before this one.
-pub inline fn footer_before(block: Int) -> Int { block - 12 }
+pub inline fn footer_before(block: Int) -> Int { block - 4 }
 
 pub inline fn span_in(tag: u32) -> Span { tag & ~u32(alignment - 1) }
 pub inline fn is_free(tag: u32) -> Bool { (tag & free_flag) != 0 }

@@ -1,7 +1,6 @@
 // Records which offsets are those of live blocks, with one bit for each aligned offset. A header
 // couldn't tell us that, since a caller's own data can look just like one.
 import ./counted { Meter, Word }
-import ./layout { Offset }
 import ./size_class { alignment }
 
 const bytes_per_word = 32 * alignment
@@ -11,19 +10,20 @@ const bytes_per_word = 32 * alignment
 pub type LiveMap { words: List<Word> }
 
 pub fn LiveMap.new(capacity: Size) -> LiveMap {
-  LiveMap { words: List.filled(capacity.ceil_div(bytes_per_word), Word.ones()) }
+  LiveMap { words: List.filled(capacity.ceil_div(bytes_per_word), Word.new(0xffff_ffff)) }
 }
+
+// Every aligned offset below this has a bit.
+pub inline fn LiveMap.limit(self) -> Int { @words.size * bytes_per_word }
 
 // Accepts any number as an offset.
 pub inline fn LiveMap.has(self, offset: Int, edit meter: Meter) -> Bool {
   @covers(offset) and (@words[offset / bytes_per_word].get(edit meter) & bit_for(offset)) == 0
 }
 
-pub inline fn LiveMap.add(edit self, block: Offset, edit meter: Meter) {
-  require block % alignment == 0
-
-  edit word = @words[block / bytes_per_word]
-  word.set(word.get(edit meter) & ~bit_for(block), edit meter)
+pub inline fn LiveMap.add(edit self, offset: Size, edit meter: Meter) {
+  edit word = @words[offset / bytes_per_word]
+  word.set(word.get(edit meter) & ~bit_for(offset), edit meter)
 }
 
 // Returns false, and changes nothing, if no live block has this offset.
@@ -37,7 +37,7 @@ pub inline fn LiveMap.remove(edit self, offset: Int, edit meter: Meter) -> Bool 
 }
 
 inline fn LiveMap.covers(self, offset: Int) -> Bool {
-  offset >= 0 and offset % alignment == 0 and offset / bytes_per_word < @words.size
+  0 <= offset < @limit() and offset % alignment == 0
 }
 
 inline fn bit_for(offset: Int) -> u32 {
