@@ -6,14 +6,15 @@ pub module
 import ./heap/counted { Memory, Meter }
 import ./heap/free_lists { FreeLists }
 import ./heap/layout {
-  Block, block_at, offset_of, follows_free, follows_free_flag, footer_before, free_flag,
-  header_size, is_free, min_span, no_block, size_at, span_in, tag_at,
+  Block, block_at, follows_free, follows_free_flag, footer_before, free_flag, header_size, is_free,
+  min_span, no_block, offset_of, size_at, span_for, span_in, tag_at,
 }
 import ./heap/live_map { LiveMap }
 import ./heap/size_class { Span, alignment, class_of }
 
 // The most steps that a call can take, whatever the arena's size or state, and even if it's
-// refused. A step is one read or write of a 32-bit word of bookkeeping, or one bit scan.
+// refused. A step is one read or write of a 32-bit word of bookkeeping, or one bit scan or
+// the table lookup that stands in for it.
 pub const allocate_ceiling = 31
 pub const release_ceiling = 32
 
@@ -56,8 +57,8 @@ pub data Survey {
 }
 
 // Creates an arena that's one free block. Its time grows with the capacity, so call it before the
-// control loop starts.
-pub fn Arena.new(capacity: Capacity) -> Arena {
+// control loop starts. It's inline so that a constant capacity reaches the bounds checks.
+pub inline fn Arena.new(capacity: Capacity) -> Arena {
   var arena = Arena {
     memory: Memory.new(capacity),
     lists: FreeLists.new(),
@@ -73,7 +74,7 @@ pub fn Arena.new(capacity: Capacity) -> Arena {
 pub fn Arena.capacity(self) -> Size { @memory.size() }
 
 // Takes a block of `size` bytes, which may be 0. The bytes aren't cleared.
-pub fn Arena.allocate(edit self, size: Size) -> Allocation fails NoRoom {
+pub inline fn Arena.allocate(edit self, size: Size) -> Allocation fails NoRoom {
   tested claim if succeeds { result.steps <= allocate_ceiling }
   tested claim if fails NoRoom(refusal) { refusal.steps <= allocate_ceiling }
   tested claim if fails { identical(self, old self) }
@@ -91,26 +92,25 @@ pub fn Arena.allocate(edit self, size: Size) -> Allocation fails NoRoom {
 
   var meter = Meter.new()
   if size > @capacity() - header_size { fail NoRoom { size, steps: meter.steps } }
-  needed = max(min_span, (header_size + size + alignment - 1) & ~(alignment - 1))
+  needed = span_for(size)
 
   // The first block in the request's own class is the closest fit, if it's large enough. Any block
   // in a higher class is sure to be.
   var class = class_of(needed, edit meter)
   var block = @lists.head(class, edit meter)
-  var span = if block == no_block { 0 } else { @span_of(block, edit meter) }
+  var span = if block == no_block { 0 } else { span_in(@tag_of(block, edit meter)) }
   if span < needed {
     class = @lists.next_class(class, edit meter) else fail NoRoom { size, steps: meter.steps }
     block = @lists.head(class, edit meter)
-    span = @span_of(block, edit meter)
+    span = span_in(@tag_of(block, edit meter))
   }
 
   @lists.remove_head(edit @memory, class, block, edit meter)
   if span - needed >= min_span {
-    @add_free_block(block + needed, span - needed, edit meter)
+    @add_free_block(u32(Int(block) + needed), span - needed, edit meter)
     span = needed
   } else if @block_after(block, span) is some(next) {
-    tag = @memory.load(tag_at(next), edit meter)
-    @memory.store(tag_at(next), tag & ~follows_free_flag, edit meter)
+    @memory.store(tag_at(next), @tag_of(next, edit meter) & ~follows_free_flag, edit meter)
   }
 
   // Free blocks are never neighbours, so this one doesn't follow one, and its tag has no flags.
@@ -121,7 +121,7 @@ pub fn Arena.allocate(edit self, size: Size) -> Allocation fails NoRoom {
 }
 
 // Gives a block back, merges it with any free neighbours, and returns the steps that took.
-pub fn Arena.release(edit self, offset: Int) -> Int fails NotLive {
+pub inline fn Arena.release(edit self, offset: Int) -> Int fails NotLive {
   tested claim if succeeds { result <= release_ceiling }
   tested claim if fails NotLive(refusal) { refusal.steps <= release_ceiling }
   tested claim if fails { identical(self, old self) }
@@ -139,11 +139,19 @@ pub fn Arena.release(edit self, offset: Int) -> Int fails NotLive {
   var meter = Meter.new()
   if not @live.remove(offset, edit meter) { fail NotLive { offset, steps: meter.steps } }
 
-  var block: Block = block_at(offset)
-  tag = @memory.load(tag_at(block), edit meter)
+  var block = block_at(offset)
+  tag = @tag_of(block, edit meter)
   var span = span_in(tag)
   if @block_after(block, span) is some(next) {
-    next_tag = @memory.load(tag_at(next), edit meter)
+    next_tag = @tag_of(next, edit meter)
+
+    // Most often there's nothing to merge, and one test of both tags shows it.
+    if ((tag | next_tag) & (free_flag | follows_free_flag)) == 0 {
+      @memory.store(tag_at(next), next_tag | follows_free_flag, edit meter)
+      @add_free_block(block, span, edit meter)
+      return meter.steps
+    }
+
     if is_free(next_tag) {
       @unlist(next, span_in(next_tag), edit meter)
       span += span_in(next_tag)
@@ -164,14 +172,16 @@ pub fn Arena.release(edit self, offset: Int) -> Int fails NotLive {
 }
 
 // Whether a block that hasn't been released has this offset.
-pub fn Arena.is_live(self, offset: Int) -> Bool {
+pub inline fn Arena.is_live(self, offset: Int) -> Bool {
   var meter = Meter.new()
-  header_size <= offset <= @capacity() - (min_span - header_size) and @live.has(offset, edit meter)
+  header_size <= offset <= @capacity() - (min_span - header_size)
+    and offset % alignment == 0
+    and @live.has(offset, edit meter)
 }
 
 // Lends a live block's bytes, to read or to edit in place. There are exactly as many as were asked
 // for. Returns none if no live block has this offset.
-pub fn Arena.bytes(self, offset: Int) -> edit [u8]? {
+pub inline fn Arena.bytes(self, offset: Int) -> edit [u8]? {
   if not @is_live(offset) { return none }
   var meter = Meter.new()
   @memory.contents(offset, @memory.load(size_at(block_at(offset)), edit meter))
@@ -200,24 +210,25 @@ pub fn Arena.survey(self) -> Survey {
   survey
 }
 
-inline fn Arena.span_of(self, block: Block, edit meter: Meter) -> Span {
-  require block + min_span <= @capacity()
+// The one bounds check here also covers the block's size and links.
+inline fn Arena.tag_of(self, block: Block, edit meter: Meter) -> u32 {
+  require Int(block) + min_span <= @capacity()
 
-  span_in(@memory.load(tag_at(block), edit meter))
+  @memory.load(tag_at(block), edit meter)
 }
 
 // Returns none for the last block in the arena.
 inline fn Arena.block_after(self, block: Block, span: Span) -> Block? {
-  next = block + span
-  if next + min_span <= @capacity() { next } else { none }
+  next = Int(block) + span
+  if next + min_span <= @capacity() { u32(next) } else { none }
 }
 
 // Writes a free block's tag and footer, and lists it. Neither of its neighbours may be free.
 inline fn Arena.add_free_block(edit self, block: Block, span: Span, edit meter: Meter) {
-  require span >= min_span, block + span <= @capacity()
+  require span >= min_span, Int(block) + span <= @capacity()
 
   @memory.store(tag_at(block), u32(span) | free_flag, edit meter)
-  @memory.store(footer_before(block + span), u32(span), edit meter)
+  @memory.store(footer_before(Int(block) + span), u32(span), edit meter)
   @lists.push(edit @memory, class_of(span, edit meter), block, edit meter)
 }
 

@@ -1,4 +1,5 @@
-// Defines a step: one read or one write of a 32-bit word of bookkeeping, or one bit scan.
+// Defines a step: one read or one write of a 32-bit word of bookkeeping, or one bit scan or the
+// table lookup that stands in for it.
 //
 // The allocator keeps all of its state in the types below. Their fields are private, so it can't
 // touch a word without paying for it.
@@ -22,6 +23,14 @@ pub inline fn Meter.highest_bit(edit self, bits: u32) -> Int {
 
   @steps += 1
   31 - bits.leading_zeros()
+}
+
+// Reads a table that stands in for a scan.
+pub inline fn Meter.look_up(edit self, table: [u8], index: Size) -> u8 {
+  require index < table.size
+
+  @steps += 1
+  table[index]
 }
 
 // A word outside the arena, such as a bitmap or the head of a list.

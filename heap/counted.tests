@@ -1,4 +1,4 @@
-test "each read, write and scan is one step" {
+test "each read, write, scan and lookup is one step" {
   var meter = Meter.new(), word = Word.new(0), memory = Memory.new(16)
   word.set(0b10100, edit meter)
   expect meter.steps == 1
@@ -8,4 +8,5 @@ test "each read, write and scan is one step" {
   memory.store(12, 0xffff_fff0, edit meter)
   expect meter.steps == 5
   expect memory.load(12, edit meter) == 0xffff_fff0 and meter.steps == 6
+  expect meter.look_up([7, 9], 1) == 9 and meter.steps == 7
 }

@@ -14,7 +14,7 @@ pub type FreeLists {
 
 pub fn FreeLists.new() -> FreeLists {
   FreeLists {
-    heads: [Word.new(u32(no_block)); class_count],
+    heads: [Word.new(no_block); class_count],
     column_bits: [Word.new(0); rows],
     row_bits: Word.new(0),
   }
@@ -46,13 +46,13 @@ pub inline fn FreeLists.push(
   edit meter: Meter,
 ) {
   next = @heads[class].get(edit meter)
-  @heads[class].set(u32(block), edit meter)
+  @heads[class].set(block, edit meter)
   memory.store(next_at(block), next, edit meter)
-  memory.store(previous_at(block), u32(no_block), edit meter)
+  memory.store(previous_at(block), no_block, edit meter)
   if next == no_block {
     @mark_filled(class, edit meter)
   } else {
-    memory.store(previous_at(next), u32(block), edit meter)
+    memory.store(previous_at(next), block, edit meter)
   }
 }
 
@@ -88,7 +88,7 @@ pub inline fn FreeLists.remove_head(
   if next == no_block {
     @mark_empty(class, edit meter)
   } else {
-    memory.store(previous_at(next), u32(no_block), edit meter)
+    memory.store(previous_at(next), no_block, edit meter)
   }
 }
 

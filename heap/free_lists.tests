@@ -21,7 +21,7 @@ test "the lists and bitmaps agree with a plain list" (steps: List<(Slot, Pick)>)
   var lists = FreeLists.new(), memory = Memory.new(12 * 16), meter = Meter.new()
   var newest_first = List<(Block, Class)>()
   for (slot, pick) in steps {
-    block = slot * 16
+    block = u32(slot * 16)
     if newest_first.find_where(entry => entry.0 == block) is some(at) {
       lists.remove(edit memory, newest_first.remove(at).1, block, edit meter)
     } else {

@@ -10,7 +10,7 @@
 import ./size_class { Span, alignment }
 
 // Where a block's header starts.
-pub type Block = Int where 0 <= it < 1 << 32
+pub type Block = u32
 
 pub const no_block: Block = 0xffff_ffff
 pub const header_size = 8
@@ -21,13 +21,20 @@ pub const min_span = 16
 pub const free_flag: u32 = 1
 pub const follows_free_flag: u32 = 2
 
-pub inline fn offset_of(block: Block) -> Int { block + header_size }
-pub inline fn block_at(offset: Int) -> Block { offset - header_size }
+// The span of the smallest block that can hold `size` bytes.
+pub inline fn span_for(size: Size) -> Span {
+  require header_size + size + alignment <= 1 << 32
+
+  if size == 0 { min_span } else { (header_size + size + alignment - 1) & ~(alignment - 1) }
+}
+
+pub inline fn offset_of(block: Block) -> Int { Int(block) + header_size }
+pub inline fn block_at(offset: Int) -> Block { u32(offset - header_size) }
 
 pub inline fn tag_at(block: Block) -> Int { block }
-pub inline fn size_at(block: Block) -> Int { block + 4 }
-pub inline fn next_at(block: Block) -> Int { block + 4 }
-pub inline fn previous_at(block: Block) -> Int { block + 8 }
+pub inline fn size_at(block: Block) -> Int { Int(block) + 4 }
+pub inline fn next_at(block: Block) -> Int { Int(block) + 4 }
+pub inline fn previous_at(block: Block) -> Int { Int(block) + 8 }
 
 // The last word of the block that comes just before this one.
 pub inline fn footer_before(block: Int) -> Int { block - 4 }

@@ -16,12 +16,15 @@ pub fn LiveMap.new(capacity: Size) -> LiveMap {
 // Every aligned offset below this has a bit.
 pub inline fn LiveMap.limit(self) -> Int { @words.size * bytes_per_word }
 
-// Accepts any number as an offset.
-pub inline fn LiveMap.has(self, offset: Int, edit meter: Meter) -> Bool {
-  @covers(offset) and (@words[offset / bytes_per_word].get(edit meter) & bit_for(offset)) == 0
+pub inline fn LiveMap.has(self, offset: Size, edit meter: Meter) -> Bool {
+  require offset < @limit()
+
+  (@words[offset / bytes_per_word].get(edit meter) & bit_for(offset)) == 0
 }
 
 pub inline fn LiveMap.add(edit self, offset: Size, edit meter: Meter) {
+  require offset < @limit()
+
   edit word = @words[offset / bytes_per_word]
   word.set(word.get(edit meter) & ~bit_for(offset), edit meter)
 }
@@ -37,7 +40,7 @@ pub inline fn LiveMap.remove(edit self, offset: Int, edit meter: Meter) -> Bool 
 }
 
 inline fn LiveMap.covers(self, offset: Int) -> Bool {
-  0 <= offset < @limit() and offset % alignment == 0
+  offset >= 0 and offset % alignment == 0 and offset / bytes_per_word < @words.size
 }
 
 inline fn bit_for(offset: Int) -> u32 {

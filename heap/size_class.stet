@@ -13,13 +13,35 @@ pub type Span = Int where 0 <= it < 1 << 32
 // A row times `columns`, plus a column.
 pub type Class = Int where 0 <= it < class_count
 
-pub inline fn class_of(span: Span, edit meter: Meter) -> Class {
-  claim least_span(result) <= span < least_span(result + 1)
+// Nearly all spans are under this, and their classes are in a table.
+const table_limit = 4096
+const class_table: [u8; table_limit / alignment] = make_class_table()
 
+// Takes one step, whether it looks the class up or scans for it.
+pub inline fn class_of(span: Span, edit meter: Meter) -> Class {
+  tested claim least_span(result) <= span < least_span(result + 1)
+
+  if span < table_limit {
+    meter.look_up(class_table, span / alignment)
+  } else {
+    scan_for_class(span, edit meter)
+  }
+}
+
+inline fn scan_for_class(span: Span, edit meter: Meter) -> Class {
   // Setting bit 8 gives row 0 the same width of column as row 1, with no branch. The six bits from
   // the highest down are 32 plus the column, and that 32 carries into the row.
   highest = meter.highest_bit(u32(span) | 256)
   (highest - 8) * columns + (span >> (highest - 5))
+}
+
+fn make_class_table() -> [u8; table_limit / alignment] {
+  var classes = [u8(0); table_limit / alignment], meter = Meter.new()
+  for index in 0..classes.size {
+    classes[index] = u8(scan_for_class(index * alignment, edit meter))
+  }
+
+  classes
 }
 
 // The smallest span in a class.

@@ -60,7 +60,7 @@ test "a long run in a full arena gets the plain answers" (seed: Int) {
   var twins = Twins.new(24_008), rng = random.new(seed)
   for _ in 0..1000 {
     match rng.below(10) {
-      0..=3 => _ = twins.allocate(rng.below(2 << rng.below(12)))
+      0..=3 => _ = twins.allocate(rng.below(2 << rng.below(13)))
       4 => _ = twins.allocate(480 + rng.below(64))  // Here classes start to have several spans.
       5..=8 => twins.release_nth(rng.below(1000))
       else => twins.release(rng.below(3100) * 8)
