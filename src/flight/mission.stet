@@ -2,6 +2,7 @@
 // and lifetimes. Every block is filled when it's taken, and checked when it's released.
 import flightalloc { Capacity, Survey }
 import random
+import ./calendar { Calendar, Held, calendar_size }
 import ./quadcopter { Quadcopter, reading_size, ticks_per_second }
 import ./recorder { Record, Recorder }
 
@@ -18,16 +19,10 @@ table Task | period: Int | height: F64 | blocks: Int | sizes: (Int, Int) | lives
   camera   | 33          | 20.0        | 1           | (40_000, 160_000) | (50, 200)
 }
 
-// This is more than any block's lifetime.
-const calendar_size = 1 << 14
-
 // A block's contents are copied from this much noise, which is more than any block's size.
 const noise_size = 1 << 18
 
 const ticks_between_surveys = ticks_per_second / 4
-
-// A block that a task holds, and the part of the noise that it should still contain.
-data Held { offset: Int, start: Int, size: Int }
 
 pub data Outcome {
   record: Record,
@@ -42,8 +37,8 @@ type Mission {
   quadcopter: Quadcopter,
   rng: random.Rng,
   noise: List<u8>,
-  // The blocks to release at each tick, which wraps around.
-  calendar: List<List<Held>>,
+  // It covers more ticks than any block's lifetime.
+  calendar: Calendar,
   // The block that holds the last tick's sensor reading.
   reading: Int? = none,
   damaged_blocks: Int = 0,
@@ -57,7 +52,7 @@ fn Mission.new(capacity: Capacity, seed: Int) -> Mission {
     quadcopter: Quadcopter.new(),
     rng,
     noise,
-    calendar: List.filled(calendar_size, List<Held>()),
+    calendar: Calendar.new(),
   }
 }
 
@@ -102,12 +97,12 @@ fn Mission.run(edit self, task: Task, tick: Int) {
     start = @rng.below(noise_size - size)
     due = tick + @rng.between(task.lives.0, task.lives.1)
     offset = @recorder.store(@noise[start..start + size]) else continue
-    @calendar[due % calendar_size].push(Held { offset, start, size })
+    @calendar.push(due, Held { offset: u32(offset), start: u32(start), size: u32(size) })
   }
 }
 
 fn Mission.release_due(edit self, tick: Int) {
-  while @calendar[tick % calendar_size].pop() is some(held) {
+  while @calendar.pop(tick) is some(held) {
     if @recorder.contents(held.offset) != @noise[held.start..held.start + held.size] {
       @damaged_blocks += 1
     }
