@@ -3,7 +3,7 @@
 import flightalloc { Capacity, Survey }
 import random
 import ./calendar { Calendar, Held, calendar_size }
-import ./quadcopter { Quadcopter, reading_size, ticks_per_second }
+import ./quadcopter { Leg, Quadcopter, reading_size, ticks_per_second }
 import ./recorder { Record, Recorder }
 
 // Each task runs once in `period` ticks while the quadcopter is at least `height` metres up. It
@@ -57,13 +57,14 @@ fn Mission.new(capacity: Capacity, seed: Int) -> Mission {
 }
 
 pub fn fly(ticks: Int, capacity: Capacity, seed: Int) -> Outcome {
-  var mission = Mission.new(capacity, seed), furthest_off_route = 0.0
+  var mission = Mission.new(capacity, seed), leg = Leg.first(), furthest_off_route = 0.0
   for tick in 0..ticks {
     mission.release_due(tick)
-    mission.control(tick)
+    mission.control(leg)
     for task in Task.all { mission.run(task, tick) }
     if tick % ticks_between_surveys == 0 { mission.recorder.take_survey() }
-    furthest_off_route = max(furthest_off_route, mission.quadcopter.metres_off_route(tick))
+    furthest_off_route = max(furthest_off_route, mission.quadcopter.metres_off_route(leg))
+    leg = leg.next()
   }
 
   mission.release_everything()
@@ -77,9 +78,9 @@ pub fn fly(ticks: Int, capacity: Capacity, seed: Int) -> Outcome {
 
 // A reading waits in the arena for a tick before the autopilot uses it. If there was no room for
 // it, the motors stay as they were.
-fn Mission.control(edit self, tick: Int) {
+fn Mission.control(edit self, leg: Leg) {
   if @reading is some(offset) {
-    @quadcopter.steer(@recorder.contents(offset), tick)
+    @quadcopter.steer(@recorder.contents(offset), leg)
     @recorder.release(offset)
   }
 

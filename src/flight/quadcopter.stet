@@ -34,10 +34,16 @@ fn route(tick: Int) -> Vector {
   [60.0 * lift * (tau * phase).sin(), 30.0 * lift * (2.0 * tau * phase).sin(), 40.0 * lift]
 }
 
-pub fn Quadcopter.metres_off_route(self, tick: Int) -> F64 {
-  target = route(tick)
+// One tick of the route. Each point takes three sines, so it's worked out once and then kept.
+pub type Leg { tick: Int, start: Vector, end: Vector }
+
+pub fn Leg.first() -> Leg { Leg { tick: 0, start: route(0), end: route(1) } }
+
+pub fn Leg.next(self) -> Leg { Leg { tick: @tick + 1, start: @end, end: route(@tick + 2) } }
+
+pub fn Quadcopter.metres_off_route(self, leg: Leg) -> F64 {
   var squares = 0.0
-  for axis in 0..3 { squares += (target[axis] - @position[axis]).powi(2) }
+  for axis in 0..3 { squares += (leg.start[axis] - @position[axis]).powi(2) }
   squares.sqrt()
 }
 
@@ -49,14 +55,12 @@ pub fn Quadcopter.write_reading(self, edit reading: [u8]) {
 }
 
 // Sets the motors from a reading, which is all that the autopilot knows of where it is.
-pub fn Quadcopter.steer(edit self, reading: [u8], tick: Int) {
-  target = route(tick)
-  next_target = route(tick + 1)
+pub fn Quadcopter.steer(edit self, reading: [u8], leg: Leg) {
   for axis in 0..3 {
     position = F64(F32.from_bits(reading.load_le32(axis * 8)))
     velocity = F64(F32.from_bits(reading.load_le32(axis * 8 + 4)))
-    target_velocity = (next_target[axis] - target[axis]) / tick_seconds
-    correction = 16.0 * (target[axis] - position) + 8.0 * (target_velocity - velocity)
+    target_velocity = (leg.end[axis] - leg.start[axis]) / tick_seconds
+    correction = 16.0 * (leg.start[axis] - position) + 8.0 * (target_velocity - velocity)
     @thrust[axis] = correction.clamp(-gravity, gravity)  // The motors can do no more.
   }
 
