@@ -75,12 +75,12 @@ pub fn Arena.capacity(self) -> Size { @memory.size() }
 
 // Takes a block of `size` bytes, which may be 0. The bytes aren't cleared.
 pub inline fn Arena.allocate(edit self, size: Size) -> Allocation fails NoRoom {
-  tested claim if succeeds { result.steps <= allocate_ceiling }
-  tested claim if fails NoRoom(refusal) { refusal.steps <= allocate_ceiling }
-  tested claim if fails { identical(self, old self) }
+  claim if succeeds { result.steps <= allocate_ceiling }
+  claim if fails NoRoom(refusal) { refusal.steps <= allocate_ceiling }
+  claim if fails { identical(self, old self) }
 
   // The new block is live, and every other offset is as live as it was.
-  tested claim if succeeds {
+  claim if succeeds {
     every other: Int {
       @is_live(other) == (other == result.offset or (old self).is_live(other))
     }
@@ -122,13 +122,13 @@ pub inline fn Arena.allocate(edit self, size: Size) -> Allocation fails NoRoom {
 
 // Gives a block back, merges it with any free neighbours, and returns the steps that took.
 pub inline fn Arena.release(edit self, offset: Int) -> Int fails NotLive {
-  tested claim if succeeds { result <= release_ceiling }
-  tested claim if fails NotLive(refusal) { refusal.steps <= release_ceiling }
-  tested claim if fails { identical(self, old self) }
+  claim if succeeds { result <= release_ceiling }
+  claim if fails NotLive(refusal) { refusal.steps <= release_ceiling }
+  claim if fails { identical(self, old self) }
 
   // Only a live block is released, and it's the only one that stops being live.
-  tested claim succeeds == (old self).is_live(offset)
-  tested claim every other: Int {
+  claim succeeds == (old self).is_live(offset)
+  claim every other: Int {
     @is_live(other) == (other != offset and (old self).is_live(other))
   }
 

@@ -23,7 +23,7 @@ pub inline fn LiveMap.has(self, offset: Size, edit meter: Meter) -> Bool {
 }
 
 pub inline fn LiveMap.add(edit self, offset: Size, edit meter: Meter) {
-  require offset < @limit()
+  require offset < @limit(), offset % alignment == 0
 
   edit word = @words[offset / bytes_per_word]
   word.set(word.get(edit meter) & ~bit_for(offset), edit meter)

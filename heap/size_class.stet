@@ -19,7 +19,7 @@ const class_table: [u8; table_limit / alignment] = make_class_table()
 
 // Takes one step, whether it looks the class up or scans for it.
 pub inline fn class_of(span: Span, edit meter: Meter) -> Class {
-  tested claim least_span(result) <= span < least_span(result + 1)
+  claim least_span(result) <= span < least_span(result + 1)
 
   if span < table_limit {
     meter.look_up(class_table, span / alignment)
