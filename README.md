@@ -28,7 +28,7 @@ demo/main.stet goes on to handle a refusal.
 Both failures carry their `steps` too, and the ceilings are `allocate_ceiling` and `release_ceiling`. `new` and `survey` have no ceiling, so keep them out of the control loop. Forget an offset once you've released it, since the next block may get the same one.
 
 ## Steps and space
-A *step* is one read or one write of a 32-bit word of bookkeeping, or one bit scan. That covers headers, links, list heads and bitmaps. Arithmetic, comparisons and bounds checks are free, and a step isn't a unit of time, since any read may miss the cache.
+A *step* is one read or one write of a 32-bit word of bookkeeping, or one bit scan. That covers headers, links, list heads and bitmaps. A block under 4 KiB has its size class looked up in a table in place of a scan, which is one step too. Arithmetic, comparisons and bounds checks are free, and a step isn't a unit of time, since any read may miss the cache.
 
 | The worst allocation | Steps | The worst release | Steps |
 |-|-:|-|-:|
@@ -44,7 +44,7 @@ Each power of two has 32 size classes. A block has an 8-byte header, is padded t
     stet build src/flight/main.stet -o tmp/flight
     tmp/flight
 
-This flies a simulated quadcopter for 20 minutes at 1,000 ticks a second. Its autopilot steers by readings that pass through the arena, while eight tasks take blocks of 8 bytes to 160 KB, keep them for up to 15 seconds, and check their contents. The run takes about 1.6 seconds on the machine that it was written on, and prints:
+This flies a simulated quadcopter for 20 minutes at 1,000 ticks a second. Its autopilot steers by readings that pass through the arena, while eight tasks take blocks of 8 bytes to 160 KB, keep them for up to 15 seconds, and check their contents. The run takes about 2 seconds and 5 MB on the machine that it was tuned on, and prints:
 
     Flew for 1200 s, at most 0.3 m off its route.
     Made 38,847,332 requests of an arena of 4,194,304 bytes.
@@ -70,6 +70,11 @@ This flies a simulated quadcopter for 20 minutes at 1,000 ticks a second. Its au
 
 `--seconds`, `--arena` and `--seed` change the flight. Try `tmp/flight --arena 2500000` to see requests refused.
 
+## Timing it
+bench/control_loop.stet makes an hour's calls of a control loop, 116 million in all, as any caller would. It takes about 6 seconds on a 2.3 GHz Xeon, and most of that is the caller's own copying and checking of blocks. bench/odd_loads.stet times tiny arenas, blocks that always split and merge, and sizes that seldom fit. Time them with `stet build`, since `stet run` doesn't optimize.
+
+`allocate` and `release` are inline, and each call of them adds a few hundred instructions to a program. If you call them from many places, wrap them in functions of your own.
+
 ## What's proved
 - No allocation or release reports more steps than its ceiling, even if it's refused.
 - Both calls always end, and neither uses the heap.
@@ -84,5 +89,6 @@ These cover the calls that return or fail. That no call panics is only tested, a
 - Once everything is released, the arena is one free block.
 - A request isn't refused while a free block is 1/32 larger than the one that it needs.
 - The steps that a call reports are all that it took, and both ceilings can be reached. The bookkeeping is private to heap/counted.stet, which counts each access.
+- Each call gives the same offset, refusal and steps as the untuned allocator in tests/plain_arena.tests.
 
-tests/model.tests checks the first three by making generated series of calls on both the arena and a plain list of blocks. The scripts in test/ run the whole flight, and work at the top of the largest arena, which takes 4 GiB of memory.
+tests/model.tests checks the first three by making generated series of calls on both the arena and a plain list of blocks, and tests/same_answers.tests checks the last in the same way. The scripts in test/ compare the whole flight with its saved report, and work at the top of the largest arena, which takes 4 GiB of memory.
