@@ -136,3 +136,38 @@ test "a long run in a full arena agrees with the plain list" (seed: Int) {
 
   pair.expect_one_block_once_emptied()
 }
+
+// The flight's arena, with blocks of every scale up to more than its largest, of 160 KB.
+test "a long run of large blocks agrees with the plain list" (seed: Int) {
+  set_time_limit(120s)
+  var pair = Pair.new(4 << 20, seed), rng = random.stream(seed, 1)
+  for _ in 0..200 {
+    match rng.below(10) {
+      0..=1 => pair.allocate(rng.below(2 << rng.below(20)))
+      2..=4 => pair.allocate(rng.between(40_000, 160_000))
+      5..=6 => pair.allocate(155_000 + rng.below(10_000))  // These share a few classes.
+      else => pair.release_nth(rng.below(1000))
+    }
+
+    pair.compare()
+  }
+
+  pair.expect_one_block_once_emptied()
+}
+
+// Random runs seldom come this close to the limit. The only free blocks are one that's just 1/32
+// larger than is needed, and one that's slightly too small and was released after it.
+test "a block that's 1/32 larger than is needed is found, at every scale" {
+  set_time_limit(120s)
+  power = 1 << each(8..=20)
+  for needed in [power, power + 8, power + power / 4 + 8, 2 * power - power / 32, 2 * power - 8] {
+    large = (needed * 33).ceil_div(32).round_up(8)
+    var pair = Pair.new(large + 16 + (needed - 8) + 16, 1)
+    for span in [large, 16, needed - 8, 16] { pair.allocate(span - 8) }
+    pair.release(8)
+    pair.release(large + 16 + 8)
+    pair.allocate(needed - 8)
+    expect pair.live_offsets().has(8)
+    pair.compare()
+  }
+}
