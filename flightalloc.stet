@@ -3,7 +3,7 @@
 
 pub module
 
-import ./heap/counted { Memory, Meter }
+import ./heap/counted { Memory, Meter, Word, steps_taken }
 import ./heap/free_lists { FreeLists }
 import ./heap/layout {
   Block, block_at, follows_free, follows_free_flag, footer_before, free_flag, header_size, is_free,
@@ -75,8 +75,14 @@ pub fn Arena.capacity(self) -> Size { @memory.size() }
 
 // Takes a block of `size` bytes, which may be 0. The bytes aren't cleared.
 pub inline fn Arena.allocate(edit self, size: Size) -> Allocation fails NoRoom {
-  claim if succeeds { result.steps <= allocate_ceiling }
-  claim if fails NoRoom(refusal) { refusal.steps <= allocate_ceiling }
+  claim if succeeds {
+    result.steps == steps_taken() and result.steps <= allocate_ceiling
+  }
+
+  claim if fails NoRoom(refusal) {
+    refusal.steps == steps_taken() and refusal.steps <= allocate_ceiling
+  }
+
   claim if fails { identical(self, old self) }
 
   // The new block is live, and every other offset is as live as it was.
@@ -89,6 +95,10 @@ pub inline fn Arena.allocate(edit self, size: Size) -> Allocation fails NoRoom {
   claim terminates
   claim never allocates
   claim never frees
+
+  // These two would reach the bookkeeping without taking a step.
+  claim never uses counted.end_of_loan
+  claim never uses Word.new
 
   var meter = Meter.new()
   if size > @capacity() - header_size { fail NoRoom { size, steps: meter.steps } }
@@ -122,8 +132,11 @@ pub inline fn Arena.allocate(edit self, size: Size) -> Allocation fails NoRoom {
 
 // Gives a block back, merges it with any free neighbours, and returns the steps that took.
 pub inline fn Arena.release(edit self, offset: Int) -> Int fails NotLive {
-  claim if succeeds { result <= release_ceiling }
-  claim if fails NotLive(refusal) { refusal.steps <= release_ceiling }
+  claim if succeeds { result == steps_taken() and result <= release_ceiling }
+  claim if fails NotLive(refusal) {
+    refusal.steps == steps_taken() and refusal.steps <= release_ceiling
+  }
+
   claim if fails { identical(self, old self) }
 
   // Only a live block is released, and it's the only one that stops being live.
@@ -135,6 +148,10 @@ pub inline fn Arena.release(edit self, offset: Int) -> Int fails NotLive {
   claim terminates
   claim never allocates
   claim never frees
+
+  // These two would reach the bookkeeping without taking a step.
+  claim never uses counted.end_of_loan
+  claim never uses Word.new
 
   var meter = Meter.new()
   if not @live.remove(offset, edit meter) { fail NotLive { offset, steps: meter.steps } }

@@ -4,6 +4,17 @@
 // The allocator keeps all of its state in the types below. Their fields are private, so it can't
 // touch a word without paying for it.
 
+// The steps that a call has really taken so far, whichever meter they were charged to.
+pub spec fn steps_taken() -> Int {
+  Word.get.calls.size
+    + Word.set.calls.size
+    + Memory.load.calls.size
+    + Memory.store.calls.size
+    + Meter.lowest_bit.calls.size
+    + Meter.highest_bit.calls.size
+    + Meter.look_up.calls.size
+}
+
 // Counts the steps of one call.
 pub type Meter { pub readonly steps: Int }
 
@@ -68,4 +79,9 @@ pub inline fn Memory.store(edit self, at: Int, value: u32, edit meter: Meter) {
 }
 
 // Lends a block's contents to its owner. They aren't bookkeeping, so they cost no steps.
-pub inline fn Memory.contents(self, at: Int, size: Int) -> edit [u8] { @bytes[at..at + size] }
+pub inline fn Memory.contents(self, at: Int, size: Int) -> edit [u8] {
+  @bytes[at..end_of_loan(at, size)]
+}
+
+// A claim can't name `contents`, which returns a place. So one that rules it out names this.
+inline fn end_of_loan(at: Int, size: Int) -> Int { at + size }

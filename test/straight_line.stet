@@ -1,0 +1,21 @@
+// Gives each inline call a function of its own, for straight_line.sh to read.
+import flightalloc { Arena }
+
+export fn allocate(edit arena: Arena, size: Size) -> Int {
+  arena.allocate(size).steps catch refusal { refusal.steps }
+}
+
+export fn release(edit arena: Arena, offset: Int) -> Int {
+  arena.release(offset) catch refusal { refusal.steps }
+}
+
+// These two do work that has no ceiling, which the script has to notice.
+export fn loops(arena: Arena) -> Int {
+  var offset = 8
+  while arena.is_live(offset) { offset += 16 }
+  offset
+}
+
+export fn clears(edit arena: Arena, offset: Int) {
+  if edit arena.bytes(offset) is some(bytes) { bytes.fill(0) }
+}
