@@ -49,6 +49,9 @@ pub type Word { value: u32 }
 
 pub fn Word.new(value: u32) -> Word { Word { value } }
 
+// Only a proof can read a word for free.
+pub spec fn Word.peek(self) -> u32 { @value }
+
 pub inline fn Word.get(self, edit meter: Meter) -> u32 {
   meter.steps += 1
   @value
