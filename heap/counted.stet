@@ -71,12 +71,25 @@ pub fn Memory.new(size: Size) -> Memory { Memory { bytes: List.filled(size, u8(0
 
 pub inline fn Memory.size(self) -> Size { @bytes.size }
 
+// What `load` would return, for proofs.
+pub spec fn Memory.word(self, at: Int) -> u32 {
+  opaque
+  if 0 <= at <= @bytes.size - 4 { @bytes.load_le32(at) } else { 0 }
+}
+
 pub inline fn Memory.load(self, at: Int, edit meter: Meter) -> u32 {
+  claim result == @word(at)
+
   meter.steps += 1
   @bytes.load_le32(at)
 }
 
 pub inline fn Memory.store(edit self, at: Int, value: u32, edit meter: Meter) {
+  claim @word(at) == value
+  claim every other: Int {
+    at - 4 < other < at + 4 or @word(other) == (old self).word(other)
+  }
+
   meter.steps += 1
   @bytes.store_le32(at, value)
 }
