@@ -19,7 +19,7 @@ const class_table: [u8; table_limit / alignment] = make_class_table()
 
 // Takes one step, whether it looks the class up or scans for it.
 pub inline fn class_of(span: Span, edit meter: Meter) -> Class {
-  claim least_span(result) <= span < least_span(result + 1)
+  claim is_in_class(span, result)
 
   if span < table_limit {
     meter.look_up(class_table, span / alignment)
@@ -51,6 +51,11 @@ pub spec fn least_span(class: Int) -> Int {
   power + class % columns * (power / columns)
 }
 
+pub spec fn is_in_class(span: Int, class: Int) -> Bool {
+  opaque
+  0 <= class < class_count and least_span(class) <= span < least_span(class + 1)
+}
+
 // Any block in a higher class is large enough for a request.
 pub proof fn classes_are_in_order(lower: Class, higher: Class) {
   require lower < higher
@@ -61,4 +66,17 @@ pub proof fn classes_are_in_order(lower: Class, higher: Class) {
 // Passing over the rest of a request's own class loses little.
 pub proof fn classes_are_narrow(class: Class) {
   claim least_span(class + 1) - least_span(class) <= max(alignment, least_span(class) / 32)
+}
+
+// So a span has just one class, and a span in a class that's no higher is at most a little larger.
+pub proof fn compare_spans(span: Int, class: Int, other: Int, other_class: Int) {
+  require is_in_class(span, class), is_in_class(other, other_class)
+
+  claim if class < other_class { span < other }
+  claim if other_class < class { other < span }
+  claim if other_class <= class and span > 0 and other % alignment == 0 { other * 32 < span * 33 }
+
+  if class < other_class { classes_are_in_order(class, other_class) }
+  if other_class < class { classes_are_in_order(other_class, class) }
+  classes_are_narrow(class)
 }
