@@ -1,18 +1,41 @@
 // Cuts the arena into blocks, which are split when they're taken and merged when they're given
 // back.
-import ./counted { Memory, Meter }
-import ./free_lists { FreeLists }
-import ./layout {
-  Block, follows_free, follows_free_flag, footer_before, free_flag, is_free, min_span, no_block,
-  offset_of, size_at, span_for, span_in, tag_at,
-}
-import ./size_class { Span, class_of }
+part invariant, lemmas
 
-pub type Blocks { memory: Memory, lists: FreeLists }
+import ./counted { Memory, Meter }
+import ./free_lists { FreeLists, head_is_listed, listed_block_has_head, only_links_matter }
+import ./layout {
+  Block, follows_free, follows_free_flag, footer_before, free_flag, header_size, is_free, min_span,
+  no_block, offset_of, size_at, span_for, span_in, tag_at,
+}
+import ./size_class { Class, Span, alignment, class_count, class_of, compare_spans, is_in_class }
+import ./table { Table, absent }
+import ./tiling {
+  Tiling, blocks_are_apart, every_byte_is_in_a_block, merged_covers, next_is_a_block, split_covers,
+}
+
+// A block is in use if it has a size, and free if it's in a list. Partway through a call it may be
+// neither, and then it's *loose*, and what its words hold doesn't matter.
+pub type Blocks {
+  memory: Memory,
+  lists: FreeLists,
+  tiling: ProofOnly<Tiling>,
+  sizes: ProofOnly<Table>,
+}
 
 // Makes one free block.
 pub inline fn Blocks.new(capacity: Span) -> Blocks {
-  var blocks = Blocks { memory: Memory.new(capacity), lists: FreeLists.new() }
+  proved require capacity >= min_span and capacity % alignment == 0
+  claim result.is_settled() and result.capacity() == capacity
+  claim every block: Int { not result.is_used(block) }
+
+  var blocks = Blocks {
+    memory: Memory.new(capacity),
+    lists: FreeLists.new(),
+    tiling: proof_only(Tiling.whole(capacity)),
+    sizes: proof_only(Table.empty()),
+  }
+
   var meter = Meter.new()
   blocks.add_free_block(0, capacity, edit meter)
   blocks
@@ -22,22 +45,24 @@ pub inline fn Blocks.capacity(self) -> Size { @memory.size() }
 
 // Takes a block for `size` bytes, or changes nothing if it finds none.
 pub inline fn Blocks.take_block(edit self, size: Size, edit meter: Meter) -> Block? {
-  needed = span_for(size)
-
-  // The first block in the request's own class is the closest fit, if it's large enough. Any block
-  // in a higher class is sure to be.
-  var class = class_of(needed, edit meter)
-  var block = @lists.head(class, edit meter)
-  var span = if block == no_block { 0 } else { span_in(@tag_of(block, edit meter)) }
-  if span < needed {
-    class = try @lists.next_class(class, edit meter)
-    block = @lists.head(class, edit meter)
-    span = span_in(@tag_of(block, edit meter))
+  proved require @is_settled() and size <= @capacity() - header_size
+  claim @is_settled() and @keeps_contents(old self)
+  claim if result is some(block) {
+    not (old self).is_used(block) and @has_only_changed(old self, block, size)
+  } else {
+    identical(self, old self) and @has_no_room_for(span_for(size))
   }
 
-  @lists.remove_head(edit @memory, class, block, edit meter)
+  needed = span_for(size)
+  (class, block, whole) = try @find_free_block(needed, edit meter)
+  @unlist_head(class, block, edit meter)
+  var span = whole
+  prove @has_only_loose(block) and @span_at(block) == span
+  prove not @follows_listed(block) and @is_followed_as_if_free(block)
+  proof inspect(self, block)
+  proof inspect(self, Int(block) + span)
   if span - needed >= min_span {
-    @add_free_block(u32(Int(block) + needed), span - needed, edit meter)
+    @split(block, span, needed, edit meter)
     span = needed
   } else if @block_after(block, span) is some(next) {
     @set_tag(next, @tag_of(next, edit meter) & ~follows_free_flag, edit meter)
@@ -47,37 +72,162 @@ pub inline fn Blocks.take_block(edit self, size: Size, edit meter: Meter) -> Blo
   block
 }
 
+// Returns a class, its first block and that block's span, which is at least `needed`.
+inline fn Blocks.find_free_block(self, needed: Span, edit meter: Meter) -> (Class, Block, Span)? {
+  proved require @is_sound() and needed > 0
+  claim if result is some((class, block, span)) {
+    @lists.first(class) == block
+      and block != no_block
+      and @is_listed(block)
+      and @span_at(block) == span
+      and span >= needed
+  } else {
+    @has_no_room_for(needed)
+  }
+
+  proof open_up(self)
+
+  // The first block in the request's own class is the closest fit, if it's large enough. Any block
+  // in a higher class is sure to be.
+  own_class = class_of(needed, edit meter)
+  var class = own_class
+  var block = @lists.head(class, edit meter)
+  proof head_is_listed(@lists, @memory, class)
+  var span = if block == no_block { 0 } else { span_in(@tag_of(block, edit meter)) }
+  if span < needed {
+    class = @lists.next_class(class, edit meter) else {
+      proof no_higher_class(self, needed, own_class)
+      return none
+    }
+
+    block = @lists.head(class, edit meter)
+    proof head_is_listed(@lists, @memory, class)
+    span = span_in(@tag_of(block, edit meter))
+    proof compare_spans(needed, own_class, span, class)
+  }
+
+  (class, block, span)
+}
+
 // Frees a block that's in use, and merges it with any free neighbours.
 pub inline fn Blocks.give_back(edit self, used: Block, edit meter: Meter) {
+  proved require @is_settled() and @is_used(used)
+  claim @is_settled() and @keeps_contents(old self)
+  claim @has_only_changed(old self, used, absent)
+
   var block = used
+  proof inspect(self, block)
+  proof inspect(self, @end_of(block))
+  proof flag_is_right(self, block)
+  spec previous = block - @memory.word(Int(block) - 4)
   tag = @tag_of(block, edit meter)
   var span = span_in(tag)
+  prove span == @span_at(block)
+  prove follows_free(tag) == (tag != span)
+  @note_unused(block)
   if @block_after(block, span) is some(next) {
     next_tag = @tag_of(next, edit meter)
+    prove is_free(next_tag) == @is_listed(next) and span_in(next_tag) == @span_at(next)
+    prove @is_listed(next) or (@is_used(next) and next_tag == @span_at(next))
+    prove @is_loose(block) and @end_of(block) == next
 
     // Most often there's nothing to merge, and one test of both tags shows it.
     if ((tag | next_tag) & (free_flag | follows_free_flag)) == 0 {
+      prove not is_free(next_tag) and not follows_free(tag)
       @set_tag(next, next_tag | follows_free_flag, edit meter)
       @add_free_block(block, span, edit meter)
       return
     }
 
     if is_free(next_tag) {
-      @unlist(next, span_in(next_tag), edit meter)
+      @merge_with_next(block, next, span_in(next_tag), edit meter)
       span += span_in(next_tag)
     } else {
       @set_tag(next, next_tag | follows_free_flag, edit meter)
     }
   }
 
+  prove @is_sound() and @has_only_loose(block) and @span_at(block) == span
+  prove @is_followed_as_if_free(block)
+  prove @keeps_contents(old self)
+  prove if follows_free(tag) {
+    @is_listed(previous) and @end_of(previous) == block
+  } else {
+    not @follows_listed(block)
+  }
+
   if follows_free(tag) {
+    proof inspect(self, previous)
     previous_span = @memory.load(footer_before(block), edit meter)
     block -= previous_span
-    @unlist(block, previous_span, edit meter)
+    @merge_with_previous(used, block, previous_span, edit meter)
     span += previous_span
   }
 
   @add_free_block(block, span, edit meter)
+}
+
+// Frees all of a loose block but its first `kept` bytes.
+inline fn Blocks.split(edit self, block: Block, span: Span, kept: Span, edit meter: Meter) {
+  proved require @is_sound() and @has_only_loose(block) and @span_at(block) == span
+  proved require @is_followed_as_if_free(block) and not @follows_listed(block)
+  proved require kept % alignment == 0 and min_span <= kept <= span - min_span
+  claim @is_sound() and @keeps_contents(old self)
+  claim @has_only_loose(block) and @span_at(block) == kept
+  claim not @follows_listed(block) and not @is_used(Int(block) + kept)
+
+  proof open_up(self)
+  proof split_covers(@tiling, @capacity(), block, u32(kept))
+  @tiling = proof_only(@tiling.split(block, u32(kept)))
+  prove @is_sound()
+  @add_free_block(u32(Int(block) + kept), span - kept, edit meter)
+}
+
+// Adds the free block that's after a loose one to it.
+inline fn Blocks.merge_with_next(
+  edit self,
+  block: Block,
+  next: Block,
+  next_span: Span,
+  edit meter: Meter,
+) {
+  proved require @is_sound() and @has_only_loose(block)
+  proved require @is_listed(next) and @end_of(block) == next and @span_at(next) == next_span
+  claim @is_sound() and @keeps_contents(old self)
+  claim @has_only_loose(block) and @span_at(block) == (old self).span_at(block) + next_span
+  claim @is_followed_as_if_free(block)
+  claim every other: Int {
+    @is_listed(other) == (other != next and (old self).is_listed(other))
+  }
+
+  claim every other: Int {
+    if @is_listed(other) { @span_at(other) == (old self).span_at(other) }
+  }
+
+  proof inspect(self, next)
+  @unlist(next, next_span, edit meter)
+  @note_merge(block, next)
+}
+
+// Adds a loose block to the free one that's before it, which becomes loose.
+inline fn Blocks.merge_with_previous(
+  edit self,
+  block: Block,
+  previous: Block,
+  previous_span: Span,
+  edit meter: Meter,
+) {
+  proved require @is_sound() and @has_only_loose(block) and @is_followed_as_if_free(block)
+  proved require @is_listed(previous)
+    and @end_of(previous) == block
+    and @span_at(previous) == previous_span
+  claim @is_sound() and @keeps_contents(old self)
+  claim @has_only_loose(previous) and @end_of(previous) == (old self).end_of(block)
+  claim @is_followed_as_if_free(previous) and not @follows_listed(previous)
+
+  proof inspect(self, previous)
+  @unlist(previous, previous_span, edit meter)
+  @note_merge(previous, block)
 }
 
 // The size that a block in use was taken for.
@@ -104,11 +254,19 @@ pub inline fn Blocks.block_after(self, block: Block, span: Span) -> Block? {
   if next + min_span <= @capacity() { u32(next) } else { none }
 }
 
+// Changes the flags of a block that's in use, and whose previous block is loose.
 inline fn Blocks.set_tag(edit self, block: Block, tag: u32, edit meter: Meter) {
+  proved require @is_sound() and @is_used(block) and @follows_loose(block)
+  proved require tag == @span_at(block) or tag == @span_at(block) + follows_free_flag
+  claim @is_sound() and @keeps_contents(old self) and @memory.word(block) == tag
+
+  spec before = self
+  proof open_up(self)
   @memory.store(tag_at(block), tag, edit meter)
+  proof only_links_matter(@lists, before.memory, @memory)
 }
 
-// Free blocks are never neighbours, so this one doesn't follow one, and its tag has no flags.
+// Writes a loose block's header. It doesn't follow a free block, so its tag has no flags.
 inline fn Blocks.add_used_block(
   edit self,
   block: Block,
@@ -116,19 +274,109 @@ inline fn Blocks.add_used_block(
   size: Size,
   edit meter: Meter,
 ) {
+  proved require @is_sound() and @is_loose(block) and @span_at(block) == span and holds(span, size)
+  proved require not @follows_listed(block) and @has_flags_if_used(Int(block) + span, 0)
+  claim @is_sound() and @keeps_contents(old self)
+  claim @has_only_changed(old self, block, size)
+
+  spec before = self
+  proof open_up(self)
   @memory.store(tag_at(block), u32(span), edit meter)
   @memory.store(size_at(block), u32(size), edit meter)
+  @sizes = proof_only(@sizes.with_entry(block, size))
+  proof only_links_matter(@lists, before.memory, @memory)
 }
 
-// Writes a free block's tag and footer, and lists it. Neither of its neighbours may be free.
+// Writes a loose block's tag and footer, and lists it. Neither of its neighbours may be free.
 inline fn Blocks.add_free_block(edit self, block: Block, span: Span, edit meter: Meter) {
   require span >= min_span, Int(block) + span <= @capacity()
+  proved require @is_sound() and @is_loose(block) and @span_at(block) == span
+  proved require not @follows_listed(block) and @is_followed_as_if_free(block)
+  claim @is_sound() and @keeps_contents(old self)
+  claim every other: Int {
+    @is_listed(other) == (other == block or (old self).is_listed(other))
+  }
 
+  spec before = self
+  proof open_up(self)
   @memory.store(tag_at(block), u32(span) | free_flag, edit meter)
   @memory.store(footer_before(Int(block) + span), u32(span), edit meter)
+  proof only_links_matter(@lists, before.memory, @memory)
+  prove every other: Int {
+    if @is_used(other) { @is_sound_used_block(other) }
+  }
+
+  prove every other: Int {
+    if @is_listed(other) { @is_sound_free_block(other) }
+  }
+
+  prove @keeps_contents(before)
+  prove @keeps_tags(before)
+  prove @memory.word(block) == span + free_flag
+  prove @memory.word(Int(block) + span - 4) == span
+  prove @is_followed_as_if_free(block)
+  spec written = self
   @lists.push(edit @memory, class_of(span, edit meter), block, edit meter)
+  prove @keeps_contents(written)
+  prove @keeps_tags(written)
+  prove every other: Int {
+    if @is_used(other) { @is_sound_used_block(other) }
+  }
+
+  prove every other: Int {
+    if @is_listed(other) { @memory.word(other) == written.memory.word(other) }
+  }
+
+  prove every other: Int {
+    if @is_listed(other) {
+      @memory.word(@end_of(other) - 4) == written.memory.word(@end_of(other) - 4)
+    }
+  }
+
+  prove @is_sound_free_block(block)
+  prove every other: Int {
+    if written.is_listed(other) { @is_sound_free_block(other) }
+  }
 }
 
+// Makes a free block loose.
 inline fn Blocks.unlist(edit self, block: Block, span: Span, edit meter: Meter) {
-  @lists.remove(edit @memory, class_of(span, edit meter), block, edit meter)
+  proved require @is_sound() and @is_listed(block) and @span_at(block) == span
+  claim @is_sound() and @keeps_contents(old self) and @keeps_tags(old self)
+  claim @has_unlisted(old self, block)
+
+  proof open_up(self)
+  class = class_of(span, edit meter)
+  proof compare_spans(span, class, span, @lists.class_at(block))
+  @lists.remove(edit @memory, class, block, edit meter)
+}
+
+// The same, for a block that's known to be first in its list.
+inline fn Blocks.unlist_head(edit self, class: Class, block: Block, edit meter: Meter) {
+  proved require @is_sound() and @lists.first(class) == block and block != no_block
+  claim @is_sound() and @keeps_contents(old self) and @keeps_tags(old self)
+  claim @has_unlisted(old self, block)
+
+  proof open_up(self)
+  proof head_is_listed(@lists, @memory, class)
+  @lists.remove_head(edit @memory, class, block, edit meter)
+}
+
+// These two change only what the proofs keep, and compile to nothing.
+
+inline fn Blocks.note_merge(edit self, block: Block, next: Block) {
+  proved require @is_sound() and @is_loose(block) and @is_loose(next) and @end_of(block) == next
+  claim @is_sound() and identical(@tiling, (old @tiling).merged(block, next))
+
+  proof open_up(self)
+  proof merged_covers(@tiling, @capacity(), block, next)
+  @tiling = proof_only(@tiling.merged(block, next))
+}
+
+inline fn Blocks.note_unused(edit self, block: Block) {
+  proved require @is_sound()
+  claim @is_sound() and @has_only_changed(old self, block, absent)
+
+  proof open_up(self)
+  @sizes = proof_only(@sizes.with_entry(block, absent))
 }

@@ -1,0 +1,82 @@
+// Lemmas about the blocks.
+part of blocks
+
+// What `is_sound` says of every block.
+proof fn open_up(blocks: Blocks) {
+  require blocks.is_sound()
+
+  claim blocks.tiling.covers(blocks.capacity()) and blocks.lists.is_sound(blocks.memory)
+  claim blocks.tiling.has(0)
+    and blocks.tiling.has_good_blocks(blocks.capacity())
+    and blocks.tiling.has_no_overlaps()
+  claim every block: Int {
+    if blocks.is_used(block) { blocks.is_sound_used_block(block) }
+  }
+
+  claim every block: Int {
+    if blocks.is_listed(block) { blocks.is_sound_free_block(block) }
+  }
+
+  blocks_are_apart(blocks.tiling, blocks.capacity())
+}
+
+// What it says of just one, which keeps a long proof small.
+proof fn inspect(blocks: Blocks, block: Int) {
+  require blocks.is_sound()
+
+  spec end = blocks.end_of(block)
+
+  claim if blocks.is_used(block) { blocks.is_sound_used_block(block) }
+  claim if blocks.is_listed(block) { blocks.is_sound_free_block(block) }
+  claim if blocks.tiling.has(block) {
+    block >= 0
+      and block % alignment == 0
+      and end % alignment == 0
+      and end >= block + min_span
+      and (end == blocks.capacity()
+        or (blocks.tiling.has(end) and end + min_span <= blocks.capacity()))
+  }
+
+  claim not blocks.tiling.has(blocks.capacity())
+
+  open_up(blocks)
+  if blocks.tiling.has(block) { next_is_a_block(blocks.tiling, blocks.capacity(), block) }
+}
+
+proof fn no_higher_class(blocks: Blocks, span: Int, class: Class) {
+  require blocks.is_sound(), span > 0, is_in_class(span, class)
+  require every higher in class + 1..class_count { not blocks.lists.is_filled(higher) }
+  require blocks.lists.first(class) == no_block or blocks.span_at(blocks.lists.first(class)) < span
+
+  claim blocks.has_no_room_for(span)
+
+  open_up(blocks)
+  head_is_listed(blocks.lists, blocks.memory, class)
+  prove every block: Int {
+    if blocks.is_listed(block) {
+      blocks.span_at(block) * 32 < span * 33
+        and (blocks.span_at(block) < blocks.capacity() or span > blocks.capacity())
+    }
+  } by {
+    listed_block_has_head(blocks.lists, blocks.memory, block)
+    compare_spans(span, class, blocks.span_at(block), blocks.lists.class_at(block))
+  }
+}
+
+// A used block's flag says whether it follows a free block, whose span is then the word before it.
+proof fn flag_is_right(blocks: Blocks, block: Int) {
+  require blocks.is_settled(), blocks.is_used(block)
+
+  spec previous = block - blocks.memory.word(block - 4)
+
+  claim if blocks.memory.word(block) == blocks.span_at(block) {
+    not blocks.follows_listed(block)
+  } else {
+    blocks.is_listed(previous) and blocks.end_of(previous) == block
+  }
+
+  open_up(blocks)
+  if block > 0 {
+    every_byte_is_in_a_block(blocks.tiling, blocks.capacity(), block - 1)
+  }
+}
