@@ -3,7 +3,7 @@
 
 pub module
 
-import ./heap/blocks { Blocks }
+import ./heap/blocks { Blocks, used_block_is_inside }
 import ./heap/counted { Meter, Word, steps_taken }
 import ./heap/layout { Block, block_at, header_size, is_free, min_span, offset_of, span_in }
 import ./heap/live_map { LiveMap }
@@ -21,6 +21,8 @@ pub type Capacity = Int
 
 // It's unique so that a stray copy can't hand out the same offsets again.
 pub unique type Arena { blocks: Blocks, live: LiveMap } where blocks.capacity() <= live.limit()
+  claim @blocks.is_settled()
+  claim every block: Int { @live.marks(block + header_size) == @blocks.is_used(block) }
 
 // A new block's offset, which is a multiple of 8, and the steps that it took to allocate.
 pub data Allocation { offset: Int, steps: Int }
@@ -91,6 +93,7 @@ pub inline fn Arena.allocate(edit self, size: Size) -> Allocation fails NoRoom {
   var meter = Meter.new()
   if size > @capacity() - header_size { fail NoRoom { size, steps: meter.steps } }
   block = @blocks.take_block(size, edit meter) else fail NoRoom { size, steps: meter.steps }
+  proof used_block_is_inside(@blocks, block)
   @live.add(offset_of(block), edit meter)
   Allocation { offset: offset_of(block), steps: meter.steps }
 }
@@ -126,6 +129,12 @@ pub inline fn Arena.release(edit self, offset: Int) -> Int fails NotLive {
 
 // Whether a block that hasn't been released has this offset.
 pub inline fn Arena.is_live(self, offset: Int) -> Bool {
+  claim result == @blocks.is_used(offset - header_size)
+
+  proof if @blocks.is_used(offset - header_size) {
+    used_block_is_inside(@blocks, offset - header_size)
+  }
+
   var meter = Meter.new()
   header_size <= offset <= @capacity() - (min_span - header_size)
     and offset % alignment == 0

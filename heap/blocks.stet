@@ -2,7 +2,7 @@
 // back.
 part invariant, lemmas
 
-import ./counted { Memory, Meter }
+import ./counted { Memory, Meter, other_words_are_kept }
 import ./free_lists { FreeLists, head_is_listed, listed_block_has_head, only_links_matter }
 import ./layout {
   Block, follows_free, follows_free_flag, footer_before, free_flag, header_size, is_free, min_span,
@@ -46,6 +46,7 @@ pub inline fn Blocks.capacity(self) -> Size { @memory.size() }
 // Takes a block for `size` bytes, or changes nothing if it finds none.
 pub inline fn Blocks.take_block(edit self, size: Size, edit meter: Meter) -> Block? {
   proved require @is_settled() and size <= @capacity() - header_size
+  claim meter.has_counted(old meter, 29)
   claim @is_settled() and @keeps_contents(old self)
   claim if result is some(block) {
     not (old self).is_used(block) and @has_only_changed(old self, block, size)
@@ -57,24 +58,27 @@ pub inline fn Blocks.take_block(edit self, size: Size, edit meter: Meter) -> Blo
   (class, block, whole) = try @find_free_block(needed, edit meter)
   @unlist_head(class, block, edit meter)
   var span = whole
-  prove @has_only_loose(block) and @span_at(block) == span
-  prove not @follows_listed(block) and @is_followed_as_if_free(block)
-  proof inspect(self, block)
-  proof inspect(self, Int(block) + span)
+  prove @has_only_loose(block)
   if span - needed >= min_span {
     @split(block, span, needed, edit meter)
     span = needed
-  } else if @block_after(block, span) is some(next) {
-    @set_tag(next, @tag_of(next, edit meter) & ~follows_free_flag, edit meter)
+  } else {
+    @keep_whole(block, span, edit meter)
   }
 
+  prove @has_only_loose(block) and @span_at(block) == span
+  prove not @follows_listed(block) and @has_flags_if_used(Int(block) + span, 0)
+  prove holds(span, size)
+  prove @keeps_contents(old self)
   @add_used_block(block, span, size, edit meter)
+  prove every other: Int { not @is_loose(other) }
   block
 }
 
 // Returns a class, its first block and that block's span, which is at least `needed`.
 inline fn Blocks.find_free_block(self, needed: Span, edit meter: Meter) -> (Class, Block, Span)? {
   proved require @is_sound() and needed > 0
+  claim meter.has_counted(old meter, 10)
   claim if result is some((class, block, span)) {
     @lists.first(class) == block
       and block != no_block
@@ -112,6 +116,7 @@ inline fn Blocks.find_free_block(self, needed: Span, edit meter: Meter) -> (Clas
 // Frees a block that's in use, and merges it with any free neighbours.
 pub inline fn Blocks.give_back(edit self, used: Block, edit meter: Meter) {
   proved require @is_settled() and @is_used(used)
+  claim meter.has_counted(old meter, 30)
   claim @is_settled() and @keeps_contents(old self)
   claim @has_only_changed(old self, used, absent)
 
@@ -172,6 +177,7 @@ inline fn Blocks.split(edit self, block: Block, span: Span, kept: Span, edit met
   proved require @is_sound() and @has_only_loose(block) and @span_at(block) == span
   proved require @is_followed_as_if_free(block) and not @follows_listed(block)
   proved require kept % alignment == 0 and min_span <= kept <= span - min_span
+  claim meter.has_counted(old meter, 11)
   claim @is_sound() and @keeps_contents(old self)
   claim @has_only_loose(block) and @span_at(block) == kept
   claim not @follows_listed(block) and not @is_used(Int(block) + kept)
@@ -181,6 +187,20 @@ inline fn Blocks.split(edit self, block: Block, span: Span, kept: Span, edit met
   @tiling = proof_only(@tiling.split(block, u32(kept)))
   prove @is_sound()
   @add_free_block(u32(Int(block) + kept), span - kept, edit meter)
+}
+
+// Tells the block after a loose one that it no longer follows a free block.
+inline fn Blocks.keep_whole(edit self, block: Block, span: Span, edit meter: Meter) {
+  proved require @is_sound() and @has_only_loose(block) and @span_at(block) == span
+  proved require @is_followed_as_if_free(block)
+  claim meter.has_counted(old meter, 2)
+  claim @is_sound() and @keeps_contents(old self) and @has_flags_if_used(Int(block) + span, 0)
+
+  proof inspect(self, block)
+  proof inspect(self, Int(block) + span)
+  if @block_after(block, span) is some(next) {
+    @set_tag(next, @tag_of(next, edit meter) & ~follows_free_flag, edit meter)
+  }
 }
 
 // Adds the free block that's after a loose one to it.
@@ -193,6 +213,7 @@ inline fn Blocks.merge_with_next(
 ) {
   proved require @is_sound() and @has_only_loose(block)
   proved require @is_listed(next) and @end_of(block) == next and @span_at(next) == next_span
+  claim meter.has_counted(old meter, 8)
   claim @is_sound() and @keeps_contents(old self)
   claim @has_only_loose(block) and @span_at(block) == (old self).span_at(block) + next_span
   claim @is_followed_as_if_free(block)
@@ -221,6 +242,7 @@ inline fn Blocks.merge_with_previous(
   proved require @is_listed(previous)
     and @end_of(previous) == block
     and @span_at(previous) == previous_span
+  claim meter.has_counted(old meter, 8)
   claim @is_sound() and @keeps_contents(old self)
   claim @has_only_loose(previous) and @end_of(previous) == (old self).end_of(block)
   claim @is_followed_as_if_free(previous) and not @follows_listed(previous)
@@ -232,13 +254,36 @@ inline fn Blocks.merge_with_previous(
 
 // The size that a block in use was taken for.
 pub inline fn Blocks.size_of(self, block: Block, edit meter: Meter) -> u32 {
+  claim if @is_settled() and @is_used(block) { result == @size_in(block) }
+
+  proof if @is_settled() { inspect(self, block) }
   @memory.load(size_at(block), edit meter)
 }
 
 // Lends the bytes of a block that's in use.
 pub inline fn Blocks.contents(self, block: Block) -> edit [u8] {
+  @memory.contents(offset_of(block), @size_to_lend(block))
+}
+
+// A function that lends a place can't have claims, so this one makes them for `contents`.
+inline fn Blocks.size_to_lend(self, block: Block) -> u32 {
+  spec may_lend = @is_settled() and @is_used(block)
+  claim if may_lend {
+    result == @size_in(block) and offset_of(block) + result <= @capacity()
+  }
+
+  // Whatever the borrower writes, the blocks stay settled.
+  claim every written: Memory {
+    if may_lend and written.differs_within(@memory, offset_of(block), offset_of(block) + result) {
+      Blocks { ..self, memory: written }.is_settled()
+    }
+  } by {
+    owner_may_write(self, block, written)
+  }
+
+  proof if may_lend { used_block_is_inside(self, block) }
   var meter = Meter.new()
-  @memory.contents(offset_of(block), @size_of(block, edit meter))
+  @size_of(block, edit meter)
 }
 
 // The one bounds check here also covers the block's size and links.
@@ -258,6 +303,7 @@ pub inline fn Blocks.block_after(self, block: Block, span: Span) -> Block? {
 inline fn Blocks.set_tag(edit self, block: Block, tag: u32, edit meter: Meter) {
   proved require @is_sound() and @is_used(block) and @follows_loose(block)
   proved require tag == @span_at(block) or tag == @span_at(block) + follows_free_flag
+  claim meter.has_counted(old meter, 1)
   claim @is_sound() and @keeps_contents(old self) and @memory.word(block) == tag
 
   spec before = self
@@ -276,6 +322,7 @@ inline fn Blocks.add_used_block(
 ) {
   proved require @is_sound() and @is_loose(block) and @span_at(block) == span and holds(span, size)
   proved require not @follows_listed(block) and @has_flags_if_used(Int(block) + span, 0)
+  claim meter.has_counted(old meter, 2)
   claim @is_sound() and @keeps_contents(old self)
   claim @has_only_changed(old self, block, size)
 
@@ -292,6 +339,7 @@ inline fn Blocks.add_free_block(edit self, block: Block, span: Span, edit meter:
   require span >= min_span, Int(block) + span <= @capacity()
   proved require @is_sound() and @is_loose(block) and @span_at(block) == span
   proved require not @follows_listed(block) and @is_followed_as_if_free(block)
+  claim meter.has_counted(old meter, 11)
   claim @is_sound() and @keeps_contents(old self)
   claim every other: Int {
     @is_listed(other) == (other == block or (old self).is_listed(other))
@@ -342,6 +390,7 @@ inline fn Blocks.add_free_block(edit self, block: Block, span: Span, edit meter:
 // Makes a free block loose.
 inline fn Blocks.unlist(edit self, block: Block, span: Span, edit meter: Meter) {
   proved require @is_sound() and @is_listed(block) and @span_at(block) == span
+  claim meter.has_counted(old meter, 8)
   claim @is_sound() and @keeps_contents(old self) and @keeps_tags(old self)
   claim @has_unlisted(old self, block)
 
@@ -354,6 +403,7 @@ inline fn Blocks.unlist(edit self, block: Block, span: Span, edit meter: Meter) 
 // The same, for a block that's known to be first in its list.
 inline fn Blocks.unlist_head(edit self, class: Class, block: Block, edit meter: Meter) {
   proved require @is_sound() and @lists.first(class) == block and block != no_block
+  claim meter.has_counted(old meter, 6)
   claim @is_sound() and @keeps_contents(old self) and @keeps_tags(old self)
   claim @has_unlisted(old self, block)
 

@@ -24,6 +24,7 @@ pub fn ClassSet.new() -> ClassSet {
 
 // Returns the lowest class in the set that's above this one.
 pub inline fn ClassSet.next(self, class: Class, edit meter: Meter) -> Class? {
+  claim meter.has_counted(old meter, 5)
   claim if result is some(found) { found > class and @has(found) }
   claim every passed in class + 1..(result else class_count) { not @has(passed) }
 
@@ -38,6 +39,7 @@ pub inline fn ClassSet.next(self, class: Class, edit meter: Meter) -> Class? {
 }
 
 pub inline fn ClassSet.add(edit self, class: Class, edit meter: Meter) {
+  claim meter.has_counted(old meter, 4)
   claim every other in 0..class_count { @has(other) == (other == class or (old self).has(other)) }
 
   row = class / columns
@@ -46,6 +48,7 @@ pub inline fn ClassSet.add(edit self, class: Class, edit meter: Meter) {
 }
 
 pub inline fn ClassSet.remove(edit self, class: Class, edit meter: Meter) {
+  claim meter.has_counted(old meter, 4)
   claim every other in 0..class_count { @has(other) == (other != class and (old self).has(other)) }
 
   row = class / columns

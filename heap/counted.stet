@@ -18,6 +18,11 @@ pub spec fn steps_taken() -> Int {
 // Counts the steps of one call.
 pub type Meter { pub readonly steps: Int }
 
+// This meter has been charged for each step that a call took, and those were at most `most`.
+pub spec fn Meter.has_counted(self, before: Meter, most: Int) -> Bool {
+  @steps == before.steps + steps_taken() and before.steps <= @steps <= before.steps + most
+}
+
 pub fn Meter.new() -> Meter { Meter { steps: 0 } }
 
 // Returns the position of the lowest bit that's set.
@@ -71,6 +76,9 @@ pub fn Memory.new(size: Size) -> Memory { Memory { bytes: List.filled(size, u8(0
 
 pub inline fn Memory.size(self) -> Size { @bytes.size }
 
+// All of the bytes, for proofs.
+pub spec fn Memory.peek(self) -> [u8] { @bytes }
+
 // What `load` would return, for proofs.
 pub spec fn Memory.word(self, at: Int) -> u32 {
   opaque
@@ -101,3 +109,15 @@ pub inline fn Memory.contents(self, at: Int, size: Int) -> edit [u8] {
 
 // A claim can't name `contents`, which returns a place. So one that rules it out names this.
 inline fn end_of_loan(at: Int, size: Int) -> Int { at + size }
+
+// These differ at most in the bytes from `start` up to `end`.
+pub spec fn Memory.differs_within(self, other: Memory, start: Int, end: Int) -> Bool {
+  @size() == other.size()
+    and every at in 0..@size() { start <= at < end or @bytes[at] == other.bytes[at] }
+}
+
+pub proof fn other_words_are_kept(before: Memory, after: Memory, start: Int, end: Int) {
+  require after.differs_within(before, start, end)
+
+  claim every at: Int { start - 4 < at < end or after.word(at) == before.word(at) }
+}

@@ -30,6 +30,7 @@ pub fn FreeLists.new() -> FreeLists {
 
 // Returns the first block in a class, or `no_block`.
 pub inline fn FreeLists.head(self, class: Class, edit meter: Meter) -> Block {
+  claim meter.has_counted(old meter, 1)
   claim result == @first(class)
 
   @heads[class].get(edit meter)
@@ -37,6 +38,7 @@ pub inline fn FreeLists.head(self, class: Class, edit meter: Meter) -> Block {
 
 // Returns the lowest class above this one that has a block.
 pub inline fn FreeLists.next_class(self, class: Class, edit meter: Meter) -> Class? {
+  claim meter.has_counted(old meter, 5)
   claim if result is some(found) { found > class and @is_filled(found) }
   claim every passed in class + 1..(result else class_count) { not @is_filled(passed) }
 
@@ -52,6 +54,7 @@ pub inline fn FreeLists.push(
   edit meter: Meter,
 ) {
   proved require @is_sound(memory) and @class_at(block) == absent and has_room(memory, block)
+  claim meter.has_counted(old meter, 8)
   claim @is_sound(memory) and @has_only_changed(old self, block, class)
   claim @has_only_changed_links(old memory, memory)
 
@@ -77,6 +80,7 @@ pub inline fn FreeLists.remove(
   edit meter: Meter,
 ) {
   proved require @is_sound(memory) and @class_at(block) == class
+  claim meter.has_counted(old meter, 7)
   claim @is_sound(memory) and @has_only_changed(old self, block, absent)
   claim @has_only_changed_links(old memory, memory)
 
@@ -101,6 +105,7 @@ pub inline fn FreeLists.remove_head(
   edit meter: Meter,
 ) {
   proved require @is_sound(memory) and @first(class) == block and block != no_block
+  claim meter.has_counted(old meter, 6)
   claim @is_sound(memory) and @has_only_changed(old self, block, absent)
   claim @has_only_changed_links(old memory, memory)
 

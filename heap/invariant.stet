@@ -24,6 +24,7 @@ spec fn Blocks.follows_loose(self, block: Int) -> Bool {
 
 // What holds between calls.
 pub spec fn Blocks.is_settled(self) -> Bool {
+  opaque
   @is_sound() and every block: Int { not @is_loose(block) }
 }
 

@@ -24,6 +24,7 @@ pub const follows_free_flag: u32 = 2
 // The span of the smallest block that can hold `size` bytes.
 pub inline fn span_for(size: Size) -> Span {
   require header_size + size + alignment <= 1 << 32
+  claim result == max(min_span, (header_size + size).round_up(alignment))
 
   if size == 0 { min_span } else { (header_size + size + alignment - 1) & ~(alignment - 1) }
 }

@@ -80,3 +80,39 @@ proof fn flag_is_right(blocks: Blocks, block: Int) {
     every_byte_is_in_a_block(blocks.tiling, blocks.capacity(), block - 1)
   }
 }
+
+// No bookkeeping is among the bytes that a block lends.
+proof fn owner_may_write(blocks: Blocks, block: Block, written: Memory) {
+  spec start = offset_of(block)
+  spec end = start + blocks.size_in(block)
+
+  require blocks.is_settled(), blocks.is_used(block)
+  require written.differs_within(blocks.memory, start, end)
+
+  claim Blocks { ..blocks, memory: written }.is_settled()
+
+  open_up(blocks)
+  other_words_are_kept(blocks.memory, written, start, end)
+  only_links_matter(blocks.lists, blocks.memory, written)
+  after = Blocks { ..blocks, memory: written }
+  prove after.keeps_tags(blocks)
+  prove every other: Int {
+    if after.is_used(other) { after.is_sound_used_block(other) }
+  }
+
+  prove every other: Int {
+    if after.is_listed(other) { after.is_sound_free_block(other) }
+  }
+
+  prove after.is_sound()
+}
+
+pub proof fn used_block_is_inside(blocks: Blocks, block: Int) {
+  require blocks.is_settled(), blocks.is_used(block)
+
+  claim block >= 0 and block % alignment == 0 and block + min_span <= blocks.capacity()
+  claim blocks.size_in(block) >= 0
+    and block + header_size + blocks.size_in(block) <= blocks.capacity()
+
+  inspect(blocks, block)
+}

@@ -9,7 +9,16 @@ const bytes_per_word = 32 * alignment
 // finding its pages until the control loop first touched them.
 pub type LiveMap { words: List<Word> }
 
+pub spec fn LiveMap.marks(self, offset: Int) -> Bool {
+  opaque
+  0 <= offset < @words.size * bytes_per_word
+    and offset % alignment == 0
+    and not has_bit32(@words[offset / bytes_per_word].peek(), offset / alignment % 32)
+}
+
 pub fn LiveMap.new(capacity: Size) -> LiveMap {
+  claim every offset: Int { not result.marks(offset) }
+
   LiveMap { words: List.filled(capacity.ceil_div(bytes_per_word), Word.new(0xffff_ffff)) }
 }
 
@@ -18,12 +27,17 @@ pub inline fn LiveMap.limit(self) -> Int { @words.size * bytes_per_word }
 
 pub inline fn LiveMap.has(self, offset: Size, edit meter: Meter) -> Bool {
   require offset < @limit()
+  claim if offset % alignment == 0 { result == @marks(offset) }
 
   (@words[offset / bytes_per_word].get(edit meter) & bit_for(offset)) == 0
 }
 
 pub inline fn LiveMap.add(edit self, offset: Size, edit meter: Meter) {
   require offset < @limit(), offset % alignment == 0
+  claim meter.has_counted(old meter, 2)
+  claim every other: Int {
+    @marks(other) == (other == offset or (old self).marks(other))
+  }
 
   edit word = @words[offset / bytes_per_word]
   word.set(word.get(edit meter) & ~bit_for(offset), edit meter)
@@ -31,6 +45,12 @@ pub inline fn LiveMap.add(edit self, offset: Size, edit meter: Meter) {
 
 // Returns false, and changes nothing, if no live block has this offset.
 pub inline fn LiveMap.remove(edit self, offset: Int, edit meter: Meter) -> Bool {
+  claim meter.has_counted(old meter, 2)
+  claim result == (old self).marks(offset)
+  claim every other: Int {
+    @marks(other) == (other != offset and (old self).marks(other))
+  }
+
   if not @covers(offset) { return false }
   index = offset / bytes_per_word
   bits = @words[index].get(edit meter)
