@@ -3,7 +3,7 @@
 
 pub module
 
-import ./heap/blocks { Blocks, used_block_is_inside }
+import ./heap/blocks { Blocks, bytes_are_kept, used_block_is_inside, used_blocks_are_apart }
 import ./heap/counted { Meter, Word, steps_taken }
 import ./heap/layout { Block, block_at, header_size, is_free, min_span, offset_of, span_in }
 import ./heap/live_map { LiveMap }
@@ -57,6 +57,8 @@ pub data Survey {
 // Creates an arena that's one free block. Its time grows with the capacity, so call it before the
 // control loop starts. It's inline so that a constant capacity reaches the bounds checks.
 pub inline fn Arena.new(capacity: Capacity) -> Arena {
+  claim result.capacity() == capacity and result.is_empty()
+
   Arena { blocks: Blocks.new(capacity), live: LiveMap.new(capacity) }
 }
 
@@ -74,6 +76,19 @@ pub inline fn Arena.allocate(edit self, size: Size) -> Allocation fails NoRoom {
   }
 
   claim if fails { identical(self, old self) }
+
+  // The block is new, and lends as many bytes as were asked for.
+  claim if succeeds {
+    not (old self).is_live(result.offset) and @bytes(result.offset)?.size == size
+  }
+
+  // Every block that was live holds what it did.
+  claim @capacity() == (old self).capacity()
+  claim every other: Int {
+    if (old self).is_live(other) { @keeps_block(old self, other) }
+  } by {
+    block_is_kept(old self, self, other)
+  }
 
   // The new block is live, and every other offset is as live as it was.
   claim if succeeds {
@@ -111,6 +126,14 @@ pub inline fn Arena.release(edit self, offset: Int) -> Int fails NotLive {
   claim succeeds == (old self).is_live(offset)
   claim every other: Int {
     @is_live(other) == (other != offset and (old self).is_live(other))
+  }
+
+  // Every block that's still live holds what it did.
+  claim @capacity() == (old self).capacity()
+  claim every other: Int {
+    if @is_live(other) { @keeps_block(old self, other) }
+  } by {
+    block_is_kept(old self, self, other)
   }
 
   claim terminates
@@ -169,4 +192,45 @@ pub fn Arena.survey(self) -> Survey {
   }
 
   survey
+}
+
+// The claims are written in these terms, which are never compiled.
+
+pub spec fn Arena.is_empty(self) -> Bool {
+  every offset: Int { not @is_live(offset) }
+}
+
+pub spec fn Arena.keeps_block(self, before: Arena, offset: Int) -> Bool {
+  @bytes(offset) is some(now) and before.bytes(offset) is some(then) and now == then
+}
+
+// Only a live block has bytes, and they're inside the arena, after room for a header.
+pub proof fn live_block_is_inside(arena: Arena, offset: Int) {
+  claim (arena.bytes(offset) is not none) == arena.is_live(offset)
+  claim if arena.bytes(offset) is some(bytes) {
+    offset % 8 == 0 and 8 <= offset and offset + bytes.size <= arena.capacity()
+  }
+
+  if arena.is_live(offset) { used_block_is_inside(arena.blocks, offset - header_size) }
+}
+
+// A live block's bytes end before the next one's header starts.
+pub proof fn live_blocks_never_overlap(arena: Arena, lower: Int, higher: Int) {
+  require lower < higher, arena.is_live(lower), arena.is_live(higher)
+
+  claim arena.bytes(lower) is some(bytes) and lower + bytes.size <= higher - 8
+
+  used_blocks_are_apart(arena.blocks, lower - header_size, higher - header_size)
+}
+
+proof fn block_is_kept(before: Arena, after: Arena, offset: Int) {
+  spec block = offset - header_size
+
+  require after.blocks.keeps_contents(before.blocks)
+  require before.is_live(offset), after.blocks.size_in(block) == before.blocks.size_in(block)
+
+  claim after.keeps_block(before, offset)
+
+  used_block_is_inside(before.blocks, block)
+  bytes_are_kept(before.blocks, after.blocks, block)
 }

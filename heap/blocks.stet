@@ -2,7 +2,7 @@
 // back.
 part invariant, lemmas
 
-import ./counted { Memory, Meter, other_words_are_kept }
+import ./counted { Memory, Meter, other_words_are_kept, same_words_have_same_bytes }
 import ./free_lists { FreeLists, head_is_listed, listed_block_has_head, only_links_matter }
 import ./layout {
   Block, follows_free, follows_free_flag, footer_before, free_flag, header_size, is_free, min_span,

@@ -121,3 +121,17 @@ pub proof fn other_words_are_kept(before: Memory, after: Memory, start: Int, end
 
   claim every at: Int { start - 4 < at < end or after.word(at) == before.word(at) }
 }
+
+// The last word may reach past `end`.
+pub proof fn same_words_have_same_bytes(before: Memory, after: Memory, start: Int, end: Int) {
+  require after.size() == before.size(), before.size() % 4 == 0
+  require start % 4 == 0, 0 <= start <= end <= before.size()
+  require every at in start..end { at % 4 != 0 or after.word(at) == before.word(at) }
+
+  claim after.peek()[start..end] == before.peek()[start..end]
+
+  prove every at in start..end { after.bytes[at] == before.bytes[at] } by {
+    prove after.word(at - at % 4) == before.word(at - at % 4)
+    cases at % 4
+  }
+}

@@ -7,6 +7,14 @@ pub spec fn Blocks.end_of(self, block: Int) -> Int { @tiling.end_of(block) }
 // The size that a block was taken for, or `absent`.
 pub spec fn Blocks.size_in(self, block: Int) -> Int { @sizes.at(block) }
 
+// What a block that's in use holds.
+pub spec fn Blocks.bytes_in(self, block: Int) -> [u8] {
+  opaque
+  start = block + header_size
+  end = start + @size_in(block)
+  if 0 <= start <= end <= @capacity() { @memory.peek()[start..end] } else { [] }
+}
+
 pub spec fn Blocks.is_used(self, block: Int) -> Bool { @size_in(block) != absent }
 pub spec fn Blocks.is_listed(self, block: Int) -> Bool { @lists.class_at(block) != absent }
 
@@ -77,7 +85,7 @@ spec fn Blocks.has_flags_if_used(self, block: Int, flags: Int) -> Bool {
 spec fn holds(span: Int, size: Int) -> Bool { size >= 0 and 8 <= span - size <= 24 }
 
 // Every block that's still in use has the same words after its header.
-spec fn Blocks.keeps_contents(self, before: Blocks) -> Bool {
+pub spec fn Blocks.keeps_contents(self, before: Blocks) -> Bool {
   @capacity() == before.capacity() and every block: Int {
     if before.is_used(block) and @is_used(block) {
       every at in block + 8..block + 8 + before.size_in(block) {

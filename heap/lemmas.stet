@@ -5,6 +5,7 @@ part of blocks
 proof fn open_up(blocks: Blocks) {
   require blocks.is_sound()
 
+  claim blocks.capacity() % alignment == 0
   claim blocks.tiling.covers(blocks.capacity()) and blocks.lists.is_sound(blocks.memory)
   claim blocks.tiling.has(0)
     and blocks.tiling.has_good_blocks(blocks.capacity())
@@ -115,4 +116,24 @@ pub proof fn used_block_is_inside(blocks: Blocks, block: Int) {
     and block + header_size + blocks.size_in(block) <= blocks.capacity()
 
   inspect(blocks, block)
+}
+
+pub proof fn used_blocks_are_apart(blocks: Blocks, lower: Int, higher: Int) {
+  require blocks.is_settled(), blocks.is_used(lower), blocks.is_used(higher), lower < higher
+
+  claim lower + header_size + blocks.size_in(lower) <= higher
+
+  open_up(blocks)
+}
+
+pub proof fn bytes_are_kept(before: Blocks, after: Blocks, block: Int) {
+  require before.is_settled(), after.keeps_contents(before)
+  require before.is_used(block), after.size_in(block) == before.size_in(block)
+
+  claim after.bytes_in(block) == before.bytes_in(block)
+
+  used_block_is_inside(before, block)
+  open_up(before)
+  start = block + header_size
+  same_words_have_same_bytes(before.memory, after.memory, start, start + before.size_in(block))
 }

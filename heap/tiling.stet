@@ -15,6 +15,7 @@ pub spec fn Tiling.end_of(self, block: Int) -> Int { block + @span_at(block) }
 pub spec fn Tiling.covers(self, capacity: Int) -> Bool {
   opaque
   capacity < 1 << 32
+    and capacity % alignment == 0
     and @has(0)
     and @has_good_blocks(capacity)
     and @has_no_overlaps()
@@ -79,6 +80,7 @@ pub proof fn merged_covers(tiling: Tiling, capacity: Int, block: u32, next: u32)
 pub proof fn blocks_are_apart(tiling: Tiling, capacity: Int) {
   require tiling.covers(capacity)
 
+  claim capacity % alignment == 0
   claim tiling.has(0) and tiling.has_good_blocks(capacity) and tiling.has_no_overlaps()
 }
 
