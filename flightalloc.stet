@@ -3,7 +3,10 @@
 
 pub module
 
-import ./heap/blocks { Blocks, bytes_are_kept, used_block_is_inside, used_blocks_are_apart }
+import ./heap/blocks {
+  Blocks, bytes_are_kept, first_block_is_at_zero, gap_is_in_a_free_block, read_block,
+  unused_arena_is_one_block, used_block_is_inside, used_blocks_are_apart,
+}
 import ./heap/counted { Meter, Word, steps_taken }
 import ./heap/layout { Block, block_at, header_size, is_free, min_span, offset_of, span_in }
 import ./heap/live_map { LiveMap }
@@ -77,6 +80,20 @@ pub inline fn Arena.allocate(edit self, size: Size) -> Allocation fails NoRoom {
 
   claim if fails { identical(self, old self) }
 
+  // It's never refused while a free block is 1/32 larger than the one that it needs, or while
+  // there's that much room between live blocks. An empty arena has room for all that fits.
+  spec needed = max(16, (size + 8).round_up(8))
+  claim if fails { @survey().largest_free_block * 32 < needed * 33 }
+  claim if fails {
+    every start: Int {
+      every end: Int {
+        if @has_gap(start, end) { (end - start) * 32 < needed * 33 }
+      }
+    }
+  }
+
+  claim if (old self).is_empty() { succeeds == (size <= @capacity() - 8) }
+
   // The block is new, and lends as many bytes as were asked for.
   claim if succeeds {
     not (old self).is_live(result.offset) and @bytes(result.offset)?.size == size
@@ -106,6 +123,7 @@ pub inline fn Arena.allocate(edit self, size: Size) -> Allocation fails NoRoom {
   claim never uses Word.new
 
   var meter = Meter.new()
+  proof facts_about_room(self)
   if size > @capacity() - header_size { fail NoRoom { size, steps: meter.steps } }
   block = @blocks.take_block(size, edit meter) else fail NoRoom { size, steps: meter.steps }
   proof used_block_is_inside(@blocks, block)
@@ -173,8 +191,38 @@ pub inline fn Arena.bytes(self, offset: Int) -> edit [u8]? {
 
 // Visits every block, so its time has no ceiling. Keep it out of the control loop.
 pub fn Arena.survey(self) -> Survey {
+  claim result.requested_bytes + result.overhead_bytes + result.free_bytes == @capacity()
+  claim result.overhead_bytes <= 24 * result.live_blocks
+  claim @is_largest_free_span(result.largest_free_block, @capacity())
+
+  // Once everything has been released, the arena is one free block.
+  claim if @is_empty() {
+    result == Survey { free_blocks: 1, free_bytes: @capacity(), largest_free_block: @capacity() }
+  }
+
+  claim terminates
+
+  proof facts_about_room(self)
   var survey = Survey {}, meter = Meter.new(), cursor: Block? = 0
   while cursor is some(block) {
+    spec done = if cursor is some(start) { Int(start) } else { @capacity() }
+
+    invariant cursor is none or (@blocks.has(done) and done < @capacity())
+    invariant survey.requested_bytes + survey.overhead_bytes + survey.free_bytes == done
+    invariant survey.overhead_bytes <= 24 * survey.live_blocks
+    invariant @is_largest_free_span(survey.largest_free_block, done)
+    invariant if @is_empty() {
+      survey
+        == if cursor is none {
+          Survey { free_blocks: 1, free_bytes: @capacity(), largest_free_block: @capacity() }
+        } else {
+          Survey {}
+        }
+    }
+
+    decreases @capacity() - done
+
+    proof read_block(@blocks, block)
     tag = @blocks.tag_of(block, edit meter)
     span = span_in(tag)
     if is_free(tag) {
@@ -202,6 +250,22 @@ pub spec fn Arena.is_empty(self) -> Bool {
 
 pub spec fn Arena.keeps_block(self, before: Arena, offset: Int) -> Bool {
   @bytes(offset) is some(now) and before.bytes(offset) is some(then) and now == then
+}
+
+// No live block comes near these bytes. One takes 8 bytes before its offset, and at most 16 after
+// its end.
+pub spec fn Arena.has_gap(self, start: Int, end: Int) -> Bool {
+  0 <= start < end <= @capacity() and every offset: Int {
+    if @bytes(offset) is some(bytes) { offset + bytes.size + 16 <= start or end <= offset - 8 }
+  }
+}
+
+// Of the free blocks that start before `end`. It's 0 if there are none.
+spec fn Arena.is_largest_free_span(self, span: Int, end: Int) -> Bool {
+  (span == 0 or any block: Int { @blocks.is_listed(block) and @blocks.span_at(block) == span })
+    and every block: Int {
+      if @blocks.is_listed(block) and block < end { @blocks.span_at(block) <= span }
+    }
 }
 
 // Only a live block has bytes, and they're inside the arena, after room for a header.
@@ -233,4 +297,62 @@ proof fn block_is_kept(before: Arena, after: Arena, offset: Int) {
 
   used_block_is_inside(before.blocks, block)
   bytes_are_kept(before.blocks, after.blocks, block)
+}
+
+proof fn facts_about_room(arena: Arena) {
+  spec blocks = arena.blocks
+
+  claim blocks.has(0) and min_span <= blocks.capacity() and blocks.capacity() % alignment == 0
+  claim every block: Int {
+    if blocks.is_listed(block) { block >= 0 and blocks.span_at(block) <= blocks.capacity() }
+  }
+
+  claim if arena.is_empty() {
+    blocks.is_listed(0) and blocks.span_at(0) == blocks.capacity()
+  } by {
+    prove every block: Int { not blocks.is_used(block) } by { used_block_is_live(arena, block) }
+    unused_arena_is_one_block(blocks)
+  }
+
+  claim every start: Int {
+    every end: Int {
+      if arena.has_gap(start, end) {
+        any block: Int {
+          blocks.is_listed(block) and blocks.span_at(block) >= end - start
+        }
+      }
+    }
+  } by {
+    gap_is_free(arena, start, end)
+  }
+
+  first_block_is_at_zero(blocks)
+}
+
+proof fn used_block_is_live(arena: Arena, block: Int) {
+  require arena.blocks.is_used(block)
+
+  claim 0 <= block < 1 << 32
+  claim arena.is_live(block + header_size)
+  claim arena.bytes(block + header_size)?.size == arena.blocks.size_in(block)
+
+  used_block_is_inside(arena.blocks, block)
+}
+
+proof fn gap_is_free(arena: Arena, start: Int, end: Int) {
+  spec blocks = arena.blocks
+
+  require arena.has_gap(start, end)
+
+  claim any block: Int {
+    blocks.is_listed(block) and blocks.span_at(block) >= end - start
+  }
+
+  prove every block: Int {
+    if blocks.is_used(block) { block + blocks.size_in(block) + 24 <= start or end <= block }
+  } by {
+    used_block_is_live(arena, block)
+  }
+
+  gap_is_in_a_free_block(blocks, start, end)
 }

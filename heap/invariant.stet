@@ -1,6 +1,8 @@
 // What always holds of the blocks, and the other terms that their claims are written in.
 part of blocks
 
+pub spec fn Blocks.has(self, block: Int) -> Bool { @tiling.has(block) }
+pub spec fn Blocks.tag(self, block: Int) -> u32 { @memory.word(block) }
 pub spec fn Blocks.span_at(self, block: Int) -> Int { @tiling.span_at(block) }
 pub spec fn Blocks.end_of(self, block: Int) -> Int { @tiling.end_of(block) }
 
@@ -82,7 +84,7 @@ spec fn Blocks.has_flags_if_used(self, block: Int, flags: Int) -> Bool {
 }
 
 // A block has room for its header and its contents, and at most 16 bytes of padding.
-spec fn holds(span: Int, size: Int) -> Bool { size >= 0 and 8 <= span - size <= 24 }
+pub spec fn holds(span: Int, size: Int) -> Bool { size >= 0 and 8 <= span - size <= 24 }
 
 // Every block that's still in use has the same words after its header.
 pub spec fn Blocks.keeps_contents(self, before: Blocks) -> Bool {

@@ -137,3 +137,62 @@ pub proof fn bytes_are_kept(before: Blocks, after: Blocks, block: Int) {
   start = block + header_size
   same_words_have_same_bytes(before.memory, after.memory, start, start + before.size_in(block))
 }
+
+// What a walk over the blocks finds at this one.
+pub proof fn read_block(blocks: Blocks, block: Int) {
+  require blocks.is_settled(), blocks.has(block)
+
+  spec tag = blocks.tag(block)
+  spec end = blocks.end_of(block)
+
+  claim block >= 0 and span_in(tag) == blocks.span_at(block) and blocks.span_at(block) >= min_span
+  claim is_free(tag) == blocks.is_listed(block) and blocks.is_used(block) != blocks.is_listed(block)
+  claim if blocks.is_used(block) { holds(blocks.span_at(block), blocks.size_in(block)) }
+  claim end == blocks.capacity() or (blocks.has(end) and end + min_span <= blocks.capacity())
+  claim every other: Int {
+    if blocks.is_listed(other) { other <= block or end <= other < blocks.capacity() }
+  } by {
+    open_up(blocks)
+  }
+
+  inspect(blocks, block)
+}
+
+pub proof fn first_block_is_at_zero(blocks: Blocks) {
+  require blocks.is_settled()
+
+  claim blocks.has(0) and min_span <= blocks.capacity() and blocks.capacity() % alignment == 0
+  claim every block: Int {
+    if blocks.is_listed(block) { block >= 0 and blocks.span_at(block) <= blocks.capacity() }
+  }
+
+  open_up(blocks)
+}
+
+pub proof fn unused_arena_is_one_block(blocks: Blocks) {
+  require blocks.is_settled(), every block: Int { not blocks.is_used(block) }
+
+  claim blocks.is_listed(0) and blocks.span_at(0) == blocks.capacity()
+
+  first_block_is_at_zero(blocks)
+  inspect(blocks, 0)
+}
+
+// No space is lost: a stretch that no used block comes near is all in one free block.
+pub proof fn gap_is_in_a_free_block(blocks: Blocks, start: Int, end: Int) {
+  require blocks.is_settled(), 0 <= start < end <= blocks.capacity()
+  require every block: Int {
+    if blocks.is_used(block) { block + blocks.size_in(block) + 24 <= start or end <= block }
+  }
+
+  claim any block: Int {
+    blocks.is_listed(block) and blocks.span_at(block) >= end - start
+  }
+
+  open_up(blocks)
+  every_byte_is_in_a_block(blocks.tiling, blocks.capacity(), start)
+  holder = blocks.tiling.block_holding(start)
+  inspect(blocks, holder)
+  inspect(blocks, blocks.end_of(holder))
+  prove blocks.is_listed(holder) and blocks.span_at(holder) >= end - start
+}
