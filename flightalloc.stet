@@ -61,6 +61,7 @@ pub data Survey {
 // control loop starts. It's inline so that a constant capacity reaches the bounds checks.
 pub inline fn Arena.new(capacity: Capacity) -> Arena {
   claim result.capacity() == capacity and result.is_empty()
+  claim never panics
 
   Arena { blocks: Blocks.new(capacity), live: LiveMap.new(capacity) }
 }
@@ -114,6 +115,7 @@ pub inline fn Arena.allocate(edit self, size: Size) -> Allocation fails NoRoom {
     }
   }
 
+  claim never panics
   claim terminates
   claim never allocates
   claim never frees
@@ -154,6 +156,7 @@ pub inline fn Arena.release(edit self, offset: Int) -> Int fails NotLive {
     block_is_kept(old self, self, other)
   }
 
+  claim never panics
   claim terminates
   claim never allocates
   claim never frees
@@ -171,6 +174,7 @@ pub inline fn Arena.release(edit self, offset: Int) -> Int fails NotLive {
 // Whether a block that hasn't been released has this offset.
 pub inline fn Arena.is_live(self, offset: Int) -> Bool {
   claim result == @blocks.is_used(offset - header_size)
+  claim never panics
 
   proof if @blocks.is_used(offset - header_size) {
     used_block_is_inside(@blocks, offset - header_size)
@@ -200,6 +204,7 @@ pub fn Arena.survey(self) -> Survey {
     result == Survey { free_blocks: 1, free_bytes: @capacity(), largest_free_block: @capacity() }
   }
 
+  claim never panics
   claim terminates
 
   proof facts_about_room(self)
@@ -209,6 +214,11 @@ pub fn Arena.survey(self) -> Survey {
 
     invariant cursor is none or (@blocks.has(done) and done < @capacity())
     invariant survey.requested_bytes + survey.overhead_bytes + survey.free_bytes == done
+    invariant 0 <= survey.live_blocks
+      and 0 <= survey.free_blocks
+      and survey.live_blocks + survey.free_blocks <= done
+    invariant 0 <= survey.requested_bytes and 0 <= survey.overhead_bytes and 0 <= survey.free_bytes
+    invariant 0 <= meter.steps <= done
     invariant survey.overhead_bytes <= 24 * survey.live_blocks
     invariant @is_largest_free_span(survey.largest_free_block, done)
     invariant if @is_empty() {

@@ -46,6 +46,8 @@ pub inline fn Blocks.capacity(self) -> Size { @memory.size() }
 // Takes a block for `size` bytes, or changes nothing if it finds none.
 pub inline fn Blocks.take_block(edit self, size: Size, edit meter: Meter) -> Block? {
   proved require @is_settled() and size <= @capacity() - header_size
+  proved require meter.can_count(29)
+  claim never panics
   claim meter.has_counted(old meter, 29)
   claim @is_settled() and @keeps_contents(old self)
   claim if result is some(block) {
@@ -78,6 +80,8 @@ pub inline fn Blocks.take_block(edit self, size: Size, edit meter: Meter) -> Blo
 // Returns a class, its first block and that block's span, which is at least `needed`.
 inline fn Blocks.find_free_block(self, needed: Span, edit meter: Meter) -> (Class, Block, Span)? {
   proved require @is_sound() and needed > 0
+  proved require meter.can_count(10)
+  claim never panics
   claim meter.has_counted(old meter, 10)
   claim if result is some((class, block, span)) {
     @lists.first(class) == block
@@ -116,6 +120,8 @@ inline fn Blocks.find_free_block(self, needed: Span, edit meter: Meter) -> (Clas
 // Frees a block that's in use, and merges it with any free neighbours.
 pub inline fn Blocks.give_back(edit self, used: Block, edit meter: Meter) {
   proved require @is_settled() and @is_used(used)
+  proved require meter.can_count(30)
+  claim never panics
   claim meter.has_counted(old meter, 30)
   claim @is_settled() and @keeps_contents(old self)
   claim @has_only_changed(old self, used, absent)
@@ -177,6 +183,8 @@ inline fn Blocks.split(edit self, block: Block, span: Span, kept: Span, edit met
   proved require @is_sound() and @has_only_loose(block) and @span_at(block) == span
   proved require @is_followed_as_if_free(block) and not @follows_listed(block)
   proved require kept % alignment == 0 and min_span <= kept <= span - min_span
+  proved require meter.can_count(11)
+  claim never panics
   claim meter.has_counted(old meter, 11)
   claim @is_sound() and @keeps_contents(old self)
   claim @has_only_loose(block) and @span_at(block) == kept
@@ -193,6 +201,8 @@ inline fn Blocks.split(edit self, block: Block, span: Span, kept: Span, edit met
 inline fn Blocks.keep_whole(edit self, block: Block, span: Span, edit meter: Meter) {
   proved require @is_sound() and @has_only_loose(block) and @span_at(block) == span
   proved require @is_followed_as_if_free(block)
+  proved require meter.can_count(2)
+  claim never panics
   claim meter.has_counted(old meter, 2)
   claim @is_sound() and @keeps_contents(old self) and @has_flags_if_used(Int(block) + span, 0)
 
@@ -213,6 +223,8 @@ inline fn Blocks.merge_with_next(
 ) {
   proved require @is_sound() and @has_only_loose(block)
   proved require @is_listed(next) and @end_of(block) == next and @span_at(next) == next_span
+  proved require meter.can_count(8)
+  claim never panics
   claim meter.has_counted(old meter, 8)
   claim @is_sound() and @keeps_contents(old self)
   claim @has_only_loose(block) and @span_at(block) == (old self).span_at(block) + next_span
@@ -242,6 +254,8 @@ inline fn Blocks.merge_with_previous(
   proved require @is_listed(previous)
     and @end_of(previous) == block
     and @span_at(previous) == previous_span
+  proved require meter.can_count(8)
+  claim never panics
   claim meter.has_counted(old meter, 8)
   claim @is_sound() and @keeps_contents(old self)
   claim @has_only_loose(previous) and @end_of(previous) == (old self).end_of(block)
@@ -303,6 +317,8 @@ pub inline fn Blocks.block_after(self, block: Block, span: Span) -> Block? {
 inline fn Blocks.set_tag(edit self, block: Block, tag: u32, edit meter: Meter) {
   proved require @is_sound() and @is_used(block) and @follows_loose(block)
   proved require tag == @span_at(block) or tag == @span_at(block) + follows_free_flag
+  proved require meter.can_count(1)
+  claim never panics
   claim meter.has_counted(old meter, 1)
   claim @is_sound() and @keeps_contents(old self) and @memory.word(block) == tag
 
@@ -322,6 +338,8 @@ inline fn Blocks.add_used_block(
 ) {
   proved require @is_sound() and @is_loose(block) and @span_at(block) == span and holds(span, size)
   proved require not @follows_listed(block) and @has_flags_if_used(Int(block) + span, 0)
+  proved require meter.can_count(2)
+  claim never panics
   claim meter.has_counted(old meter, 2)
   claim @is_sound() and @keeps_contents(old self)
   claim @has_only_changed(old self, block, size)
@@ -339,6 +357,8 @@ inline fn Blocks.add_free_block(edit self, block: Block, span: Span, edit meter:
   require span >= min_span, Int(block) + span <= @capacity()
   proved require @is_sound() and @is_loose(block) and @span_at(block) == span
   proved require not @follows_listed(block) and @is_followed_as_if_free(block)
+  proved require meter.can_count(11)
+  claim never panics
   claim meter.has_counted(old meter, 11)
   claim @is_sound() and @keeps_contents(old self)
   claim every other: Int {
@@ -390,6 +410,8 @@ inline fn Blocks.add_free_block(edit self, block: Block, span: Span, edit meter:
 // Makes a free block loose.
 inline fn Blocks.unlist(edit self, block: Block, span: Span, edit meter: Meter) {
   proved require @is_sound() and @is_listed(block) and @span_at(block) == span
+  proved require meter.can_count(8)
+  claim never panics
   claim meter.has_counted(old meter, 8)
   claim @is_sound() and @keeps_contents(old self) and @keeps_tags(old self)
   claim @has_unlisted(old self, block)
@@ -403,6 +425,8 @@ inline fn Blocks.unlist(edit self, block: Block, span: Span, edit meter: Meter) 
 // The same, for a block that's known to be first in its list.
 inline fn Blocks.unlist_head(edit self, class: Class, block: Block, edit meter: Meter) {
   proved require @is_sound() and @lists.first(class) == block and block != no_block
+  proved require meter.can_count(6)
+  claim never panics
   claim meter.has_counted(old meter, 6)
   claim @is_sound() and @keeps_contents(old self) and @keeps_tags(old self)
   claim @has_unlisted(old self, block)

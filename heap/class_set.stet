@@ -24,6 +24,8 @@ pub fn ClassSet.new() -> ClassSet {
 
 // Returns the lowest class in the set that's above this one.
 pub inline fn ClassSet.next(self, class: Class, edit meter: Meter) -> Class? {
+  proved require meter.can_count(5)
+  claim never panics
   claim meter.has_counted(old meter, 5)
   claim if result is some(found) { found > class and @has(found) }
   claim every passed in class + 1..(result else class_count) { not @has(passed) }
@@ -39,6 +41,8 @@ pub inline fn ClassSet.next(self, class: Class, edit meter: Meter) -> Class? {
 }
 
 pub inline fn ClassSet.add(edit self, class: Class, edit meter: Meter) {
+  proved require meter.can_count(4)
+  claim never panics
   claim meter.has_counted(old meter, 4)
   claim every other in 0..class_count { @has(other) == (other == class or (old self).has(other)) }
 
@@ -48,6 +52,8 @@ pub inline fn ClassSet.add(edit self, class: Class, edit meter: Meter) {
 }
 
 pub inline fn ClassSet.remove(edit self, class: Class, edit meter: Meter) {
+  proved require meter.can_count(4)
+  claim never panics
   claim meter.has_counted(old meter, 4)
   claim every other in 0..class_count { @has(other) == (other != class and (old self).has(other)) }
 

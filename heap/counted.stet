@@ -18,6 +18,8 @@ pub spec fn steps_taken() -> Int {
 // Counts the steps of one call.
 pub type Meter { pub readonly steps: Int }
 
+pub spec fn Meter.can_count(self, more: Int) -> Bool { @steps + more <= Int.max_value() }
+
 // This meter has been charged for each step that a call took, and those were at most `most`.
 pub spec fn Meter.has_counted(self, before: Meter, most: Int) -> Bool {
   @steps == before.steps + steps_taken() and before.steps <= @steps <= before.steps + most

@@ -30,6 +30,8 @@ pub fn FreeLists.new() -> FreeLists {
 
 // Returns the first block in a class, or `no_block`.
 pub inline fn FreeLists.head(self, class: Class, edit meter: Meter) -> Block {
+  proved require meter.can_count(1)
+  claim never panics
   claim meter.has_counted(old meter, 1)
   claim result == @first(class)
 
@@ -38,6 +40,8 @@ pub inline fn FreeLists.head(self, class: Class, edit meter: Meter) -> Block {
 
 // Returns the lowest class above this one that has a block.
 pub inline fn FreeLists.next_class(self, class: Class, edit meter: Meter) -> Class? {
+  proved require meter.can_count(5)
+  claim never panics
   claim meter.has_counted(old meter, 5)
   claim if result is some(found) { found > class and @is_filled(found) }
   claim every passed in class + 1..(result else class_count) { not @is_filled(passed) }
@@ -54,6 +58,8 @@ pub inline fn FreeLists.push(
   edit meter: Meter,
 ) {
   proved require @is_sound(memory) and @class_at(block) == absent and has_room(memory, block)
+  proved require meter.can_count(8)
+  claim never panics
   claim meter.has_counted(old meter, 8)
   claim @is_sound(memory) and @has_only_changed(old self, block, class)
   claim @has_only_changed_links(old memory, memory)
@@ -80,6 +86,8 @@ pub inline fn FreeLists.remove(
   edit meter: Meter,
 ) {
   proved require @is_sound(memory) and @class_at(block) == class
+  proved require meter.can_count(7)
+  claim never panics
   claim meter.has_counted(old meter, 7)
   claim @is_sound(memory) and @has_only_changed(old self, block, absent)
   claim @has_only_changed_links(old memory, memory)
@@ -105,6 +113,8 @@ pub inline fn FreeLists.remove_head(
   edit meter: Meter,
 ) {
   proved require @is_sound(memory) and @first(class) == block and block != no_block
+  proved require meter.can_count(6)
+  claim never panics
   claim meter.has_counted(old meter, 6)
   claim @is_sound(memory) and @has_only_changed(old self, block, absent)
   claim @has_only_changed_links(old memory, memory)

@@ -34,6 +34,8 @@ pub inline fn LiveMap.has(self, offset: Size, edit meter: Meter) -> Bool {
 
 pub inline fn LiveMap.add(edit self, offset: Size, edit meter: Meter) {
   require offset < @limit(), offset % alignment == 0
+  proved require meter.can_count(2)
+  claim never panics
   claim meter.has_counted(old meter, 2)
   claim every other: Int {
     @marks(other) == (other == offset or (old self).marks(other))
@@ -45,6 +47,8 @@ pub inline fn LiveMap.add(edit self, offset: Size, edit meter: Meter) {
 
 // Returns false, and changes nothing, if no live block has this offset.
 pub inline fn LiveMap.remove(edit self, offset: Int, edit meter: Meter) -> Bool {
+  proved require meter.can_count(2)
+  claim never panics
   claim meter.has_counted(old meter, 2)
   claim result == (old self).marks(offset)
   claim every other: Int {

@@ -19,6 +19,8 @@ const class_table: [u8; table_limit / alignment] = make_class_table()
 
 // Takes one step, whether it looks the class up or scans for it.
 pub inline fn class_of(span: Span, edit meter: Meter) -> Class {
+  proved require meter.can_count(1)
+  claim never panics
   claim meter.has_counted(old meter, 1)
   claim is_in_class(span, result)
 
