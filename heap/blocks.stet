@@ -1,5 +1,8 @@
 // Cuts the arena into blocks, which are split when they're taken and merged when they're given
 // back.
+//
+// Between calls the blocks are *settled*, and each private helper keeps them *sound*, which allows
+// loose ones. invariant.stet defines both. Every store goes through such a helper.
 part invariant, lemmas
 
 import ./counted { Memory, Meter, other_words_are_kept, same_words_have_same_bytes }

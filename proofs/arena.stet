@@ -1,0 +1,73 @@
+// Lemmas that carry what's proved of the blocks over to the arena's own calls.
+part of flightalloc
+
+proof fn block_is_kept(before: Arena, after: Arena, offset: Int) {
+  spec block = offset - header_size
+
+  require after.blocks.keeps_contents(before.blocks)
+  require before.is_live(offset), after.blocks.size_in(block) == before.blocks.size_in(block)
+
+  claim after.keeps_block(before, offset)
+
+  used_block_is_inside(before.blocks, block)
+  bytes_are_kept(before.blocks, after.blocks, block)
+}
+
+// Turns what a caller can see, an empty arena or a gap between live blocks, into a free block.
+proof fn facts_about_room(arena: Arena) {
+  spec blocks = arena.blocks
+
+  claim blocks.has(0) and min_span <= blocks.capacity() and blocks.capacity() % alignment == 0
+  claim every block: Int {
+    if blocks.is_listed(block) { block >= 0 and blocks.span_at(block) <= blocks.capacity() }
+  }
+
+  claim if arena.is_empty() {
+    blocks.is_listed(0) and blocks.span_at(0) == blocks.capacity()
+  } by {
+    prove every block: Int { not blocks.is_used(block) } by { used_block_is_live(arena, block) }
+    unused_arena_is_one_block(blocks)
+  }
+
+  claim every start: Int {
+    every end: Int {
+      if arena.has_gap(start, end) {
+        any block: Int {
+          blocks.is_listed(block) and blocks.span_at(block) >= end - start
+        }
+      }
+    }
+  } by {
+    gap_is_free(arena, start, end)
+  }
+
+  first_block_is_at_zero(blocks)
+}
+
+proof fn used_block_is_live(arena: Arena, block: Int) {
+  require arena.blocks.is_used(block)
+
+  claim 0 <= block < 1 << 32
+  claim arena.is_live(block + header_size)
+  claim arena.bytes(block + header_size)?.size == arena.blocks.size_in(block)
+
+  used_block_is_inside(arena.blocks, block)
+}
+
+proof fn gap_is_free(arena: Arena, start: Int, end: Int) {
+  spec blocks = arena.blocks
+
+  require arena.has_gap(start, end)
+
+  claim any block: Int {
+    blocks.is_listed(block) and blocks.span_at(block) >= end - start
+  }
+
+  prove every block: Int {
+    if blocks.is_used(block) { block + blocks.size_in(block) + 24 <= start or end <= block }
+  } by {
+    used_block_is_live(arena, block)
+  }
+
+  gap_is_in_a_free_block(blocks, start, end)
+}
