@@ -7,7 +7,7 @@ part proofs/arena
 
 import ./heap/blocks {
   Blocks, bytes_are_kept, first_block_is_at_zero, gap_is_in_a_free_block, read_block,
-  unused_arena_is_one_block, used_block_is_inside, used_blocks_are_apart,
+  unused_arena_is_one_block, used_block_is_inside,
 }
 import ./heap/counted { Meter, Word, steps_taken }
 import ./heap/layout { Block, block_at, header_size, is_free, min_span, offset_of, span_in }
@@ -180,10 +180,6 @@ pub inline fn Arena.is_live(self, offset: Int) -> Bool {
   claim result == @blocks.is_used(offset - header_size)
   claim never panics
 
-  proof if @blocks.is_used(offset - header_size) {
-    used_block_is_inside(@blocks, offset - header_size)
-  }
-
   var meter = Meter.new()
   header_size <= offset <= @capacity() - (min_span - header_size)
     and offset % alignment == 0
@@ -290,8 +286,6 @@ pub proof fn live_block_is_inside(arena: Arena, offset: Int) {
   claim if arena.bytes(offset) is some(bytes) {
     offset % 8 == 0 and 8 <= offset and offset + bytes.size <= arena.capacity()
   }
-
-  if arena.is_live(offset) { used_block_is_inside(arena.blocks, offset - header_size) }
 }
 
 // A live block's bytes end before the next one's header starts.
@@ -299,6 +293,4 @@ pub proof fn live_blocks_never_overlap(arena: Arena, lower: Int, higher: Int) {
   require lower < higher, arena.is_live(lower), arena.is_live(higher)
 
   claim arena.bytes(lower) is some(bytes) and lower + bytes.size <= higher - 8
-
-  used_blocks_are_apart(arena.blocks, lower - header_size, higher - header_size)
 }

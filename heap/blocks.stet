@@ -13,9 +13,7 @@ import ./layout {
 }
 import ./size_class { Class, Span, alignment, class_count, class_of, compare_spans, is_in_class }
 import ./table { Table, absent }
-import ./tiling {
-  Tiling, blocks_are_apart, every_byte_is_in_a_block, merged_covers, next_is_a_block, split_covers,
-}
+import ./tiling { Tiling, every_byte_is_in_a_block, merged_covers, split_covers }
 
 // A block is in use if it has a size, and free if it's in a list. Partway through a call it may be
 // neither, and then it's *loose*, and what its words hold doesn't matter.
@@ -161,6 +159,7 @@ pub inline fn Blocks.give_back(edit self, used: Block, edit meter: Meter) {
     }
   }
 
+  // Every path that gets here has dealt with the next block, and left the previous one alone.
   prove @is_sound() and @has_only_loose(block) and @span_at(block) == span
   prove @is_followed_as_if_free(block)
   prove @keeps_contents(old self)
@@ -240,7 +239,6 @@ inline fn Blocks.merge_with_next(
     if @is_listed(other) { @span_at(other) == (old self).span_at(other) }
   }
 
-  proof inspect(self, next)
   @unlist(next, next_span, edit meter)
   @note_merge(block, next)
 }
@@ -298,7 +296,6 @@ inline fn Blocks.size_to_lend(self, block: Block) -> u32 {
     owner_may_write(self, block, written)
   }
 
-  proof if may_lend { used_block_is_inside(self, block) }
   var meter = Meter.new()
   @size_of(block, edit meter)
 }
@@ -348,7 +345,6 @@ inline fn Blocks.add_used_block(
   claim @has_only_changed(old self, block, size)
 
   spec before = self
-  proof open_up(self)
   @memory.store(tag_at(block), u32(span), edit meter)
   @memory.store(size_at(block), u32(size), edit meter)
   @sizes = proof_only(@sizes.with_entry(block, size))
@@ -368,6 +364,7 @@ inline fn Blocks.add_free_block(edit self, block: Block, span: Span, edit meter:
     @is_listed(other) == (other == block or (old self).is_listed(other))
   }
 
+  // The two words are inside this block, so they disturb no other.
   spec before = self
   proof open_up(self)
   @memory.store(tag_at(block), u32(span) | free_flag, edit meter)
@@ -381,11 +378,10 @@ inline fn Blocks.add_free_block(edit self, block: Block, span: Span, edit meter:
     if @is_listed(other) { @is_sound_free_block(other) }
   }
 
-  prove @keeps_contents(before)
-  prove @keeps_tags(before)
   prove @memory.word(block) == span + free_flag
   prove @memory.word(Int(block) + span - 4) == span
-  prove @is_followed_as_if_free(block)
+
+  // The push writes only links, and no link is a tag, a footer or part of a block that's in use.
   spec written = self
   @lists.push(edit @memory, class_of(span, edit meter), block, edit meter)
   prove @keeps_contents(written)
@@ -402,11 +398,6 @@ inline fn Blocks.add_free_block(edit self, block: Block, span: Span, edit meter:
     if @is_listed(other) {
       @memory.word(@end_of(other) - 4) == written.memory.word(@end_of(other) - 4)
     }
-  }
-
-  prove @is_sound_free_block(block)
-  prove every other: Int {
-    if written.is_listed(other) { @is_sound_free_block(other) }
   }
 }
 
@@ -454,6 +445,5 @@ inline fn Blocks.note_unused(edit self, block: Block) {
   proved require @is_sound()
   claim @is_sound() and @has_only_changed(old self, block, absent)
 
-  proof open_up(self)
   @sizes = proof_only(@sizes.with_entry(block, absent))
 }

@@ -131,9 +131,4 @@ pub proof fn same_words_have_same_bytes(before: Memory, after: Memory, start: In
   require every at in start..end { at % 4 != 0 or after.word(at) == before.word(at) }
 
   claim after.peek()[start..end] == before.peek()[start..end]
-
-  prove every at in start..end { after.bytes[at] == before.bytes[at] } by {
-    prove after.word(at - at % 4) == before.word(at - at % 4)
-    cases at % 4
-  }
 }

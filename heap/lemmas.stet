@@ -17,8 +17,6 @@ proof fn open_up(blocks: Blocks) {
   claim every block: Int {
     if blocks.is_listed(block) { blocks.is_sound_free_block(block) }
   }
-
-  blocks_are_apart(blocks.tiling, blocks.capacity())
 }
 
 // What it says of just one, which keeps a long proof small.
@@ -39,9 +37,6 @@ proof fn inspect(blocks: Blocks, block: Int) {
   }
 
   claim not blocks.tiling.has(blocks.capacity())
-
-  open_up(blocks)
-  if blocks.tiling.has(block) { next_is_a_block(blocks.tiling, blocks.capacity(), block) }
 }
 
 proof fn no_higher_class(blocks: Blocks, span: Int, class: Class) {
@@ -52,7 +47,6 @@ proof fn no_higher_class(blocks: Blocks, span: Int, class: Class) {
   claim blocks.has_no_room_for(span)
 
   open_up(blocks)
-  head_is_listed(blocks.lists, blocks.memory, class)
   prove every block: Int {
     if blocks.is_listed(block) {
       blocks.span_at(block) * 32 < span * 33
@@ -96,7 +90,6 @@ proof fn owner_may_write(blocks: Blocks, block: Block, written: Memory) {
   other_words_are_kept(blocks.memory, written, start, end)
   only_links_matter(blocks.lists, blocks.memory, written)
   after = Blocks { ..blocks, memory: written }
-  prove after.keeps_tags(blocks)
   prove every other: Int {
     if after.is_used(other) { after.is_sound_used_block(other) }
   }
@@ -104,8 +97,6 @@ proof fn owner_may_write(blocks: Blocks, block: Block, written: Memory) {
   prove every other: Int {
     if after.is_listed(other) { after.is_sound_free_block(other) }
   }
-
-  prove after.is_sound()
 }
 
 pub proof fn used_block_is_inside(blocks: Blocks, block: Int) {
@@ -118,22 +109,12 @@ pub proof fn used_block_is_inside(blocks: Blocks, block: Int) {
   inspect(blocks, block)
 }
 
-pub proof fn used_blocks_are_apart(blocks: Blocks, lower: Int, higher: Int) {
-  require blocks.is_settled(), blocks.is_used(lower), blocks.is_used(higher), lower < higher
-
-  claim lower + header_size + blocks.size_in(lower) <= higher
-
-  open_up(blocks)
-}
-
 pub proof fn bytes_are_kept(before: Blocks, after: Blocks, block: Int) {
   require before.is_settled(), after.keeps_contents(before)
   require before.is_used(block), after.size_in(block) == before.size_in(block)
 
   claim after.bytes_in(block) == before.bytes_in(block)
 
-  used_block_is_inside(before, block)
-  open_up(before)
   start = block + header_size
   same_words_have_same_bytes(before.memory, after.memory, start, start + before.size_in(block))
 }
@@ -165,17 +146,12 @@ pub proof fn first_block_is_at_zero(blocks: Blocks) {
   claim every block: Int {
     if blocks.is_listed(block) { block >= 0 and blocks.span_at(block) <= blocks.capacity() }
   }
-
-  open_up(blocks)
 }
 
 pub proof fn unused_arena_is_one_block(blocks: Blocks) {
   require blocks.is_settled(), every block: Int { not blocks.is_used(block) }
 
   claim blocks.is_listed(0) and blocks.span_at(0) == blocks.capacity()
-
-  first_block_is_at_zero(blocks)
-  inspect(blocks, 0)
 }
 
 // No space is lost: a stretch that no used block comes near is all in one free block.

@@ -79,6 +79,7 @@ pub proof fn compare_spans(span: Int, class: Int, other: Int, other_class: Int) 
   claim if other_class < class { other < span }
   claim if other_class <= class and span > 0 and other % alignment == 0 { other * 32 < span * 33 }
 
+  // The first two claims come from the classes' order, and the last from their width.
   if class < other_class { classes_are_in_order(class, other_class) }
   if other_class < class { classes_are_in_order(other_class, class) }
   classes_are_narrow(class)

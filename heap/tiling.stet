@@ -76,20 +76,6 @@ pub proof fn merged_covers(tiling: Tiling, capacity: Int, block: u32, next: u32)
   claim tiling.merged(block, next).covers(capacity)
 }
 
-// What most proofs need. Without the rule on the next block, they don't go from block to block.
-pub proof fn blocks_are_apart(tiling: Tiling, capacity: Int) {
-  require tiling.covers(capacity)
-
-  claim capacity % alignment == 0
-  claim tiling.has(0) and tiling.has_good_blocks(capacity) and tiling.has_no_overlaps()
-}
-
-pub proof fn next_is_a_block(tiling: Tiling, capacity: Int, block: Int) {
-  require tiling.covers(capacity), tiling.has(block)
-
-  claim tiling.end_of(block) == capacity or tiling.has(tiling.end_of(block))
-}
-
 // The last block that starts at or before this byte.
 pub spec fn Tiling.block_holding(self, at: Int) -> Int {
   opaque

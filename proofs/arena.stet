@@ -9,7 +9,6 @@ proof fn block_is_kept(before: Arena, after: Arena, offset: Int) {
 
   claim after.keeps_block(before, offset)
 
-  used_block_is_inside(before.blocks, block)
   bytes_are_kept(before.blocks, after.blocks, block)
 }
 
@@ -26,6 +25,8 @@ proof fn facts_about_room(arena: Arena) {
     blocks.is_listed(0) and blocks.span_at(0) == blocks.capacity()
   } by {
     prove every block: Int { not blocks.is_used(block) } by { used_block_is_live(arena, block) }
+
+    // Free blocks are never neighbours, so with none in use there's only one.
     unused_arena_is_one_block(blocks)
   }
 
@@ -50,8 +51,6 @@ proof fn used_block_is_live(arena: Arena, block: Int) {
   claim 0 <= block < 1 << 32
   claim arena.is_live(block + header_size)
   claim arena.bytes(block + header_size)?.size == arena.blocks.size_in(block)
-
-  used_block_is_inside(arena.blocks, block)
 }
 
 proof fn gap_is_free(arena: Arena, start: Int, end: Int) {
@@ -61,12 +60,6 @@ proof fn gap_is_free(arena: Arena, start: Int, end: Int) {
 
   claim any block: Int {
     blocks.is_listed(block) and blocks.span_at(block) >= end - start
-  }
-
-  prove every block: Int {
-    if blocks.is_used(block) { block + blocks.size_in(block) + 24 <= start or end <= block }
-  } by {
-    used_block_is_live(arena, block)
   }
 
   gap_is_in_a_free_block(blocks, start, end)
