@@ -269,6 +269,9 @@ inline fn Blocks.merge_with_previous(
 
 // The size that a block in use was taken for.
 pub inline fn Blocks.size_of(self, block: Block, edit meter: Meter) -> u32 {
+  require Int(block) + min_span <= @capacity()
+  proved require meter.can_count(1)
+  claim never panics
   claim if @is_settled() and @is_used(block) { result == @size_in(block) }
 
   proof if @is_settled() { inspect(self, block) }
@@ -282,6 +285,9 @@ pub inline fn Blocks.contents(self, block: Block) -> edit [u8] {
 
 // A function that lends a place can't have claims, so this one makes them for `contents`.
 inline fn Blocks.size_to_lend(self, block: Block) -> u32 {
+  require Int(block) + min_span <= @capacity()
+  claim never panics
+
   spec may_lend = @is_settled() and @is_used(block)
   claim if may_lend {
     result == @size_in(block) and offset_of(block) + result <= @capacity()

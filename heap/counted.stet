@@ -74,7 +74,11 @@ pub type Memory { bytes: List<u8> } where bytes.size < 1 << 32
 
 // The bytes don't start as zeros, since the system could then put off finding their pages until the
 // control loop first touched them.
-pub fn Memory.new(size: Size) -> Memory { Memory { bytes: List.filled(size, u8(0xa5)) } }
+pub fn Memory.new(size: Size) -> Memory {
+  require size < 1 << 32
+
+  Memory { bytes: List.filled(size, u8(0xa5)) }
+}
 
 pub inline fn Memory.size(self) -> Size { @bytes.size }
 

@@ -7,7 +7,10 @@ pub const absent = -1
 
 pub spec fn Table.at(self, offset: Int) -> Int {
   opaque
-  if 0 <= offset < @values.size { @values[offset] } else { absent }
+
+  claim result == absent or 0 <= offset < 1 << 32
+
+  if 0 <= offset < min(@values.size, 1 << 32) { @values[offset] } else { absent }
 }
 
 pub spec fn Table.empty() -> Table {
@@ -23,7 +26,7 @@ pub spec fn Table.with_entry(self, offset: Int, value: Int) -> Table {
 
   require offset >= 0
 
-  claim result.at(offset) == value
+  claim if offset < 1 << 32 { result.at(offset) == value }
   claim every other: Int { other == offset or result.at(other) == @at(other) }
 
   size = max(@values.size, offset + 1)
