@@ -5,13 +5,14 @@
 - A block is named by its offset alone. So once a released offset has been handed out again, a second release of the old one releases the new block, as with C's `free`. Should callers get a handle with a generation instead?
 
 ## Rules that must always hold
-1. No two live blocks overlap, and each is inside the arena.
+1. No two live blocks overlap, and each is inside the arena and as large as I asked.
 2. What I put in a block stays there until I release it.
 3. No allocation or release takes more steps than the published ceiling, even one that's refused.
 4. A request that's refused leaves the arena exactly as it was.
 5. I'm never refused while a free block is 1/32 larger than the one that I need.
 6. Once I've released everything, the arena is one free block again.
 7. Releasing an offset that isn't a live block's is refused, and harms nothing.
+8. No call panics, unless I pass a negative size or a bad capacity.
 
 ## Other rules
 - A request for 0 bytes gets a block of its own, with no bytes. A negative size is the caller's mistake, and panics.

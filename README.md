@@ -76,19 +76,36 @@ bench/control_loop.stet makes an hour's calls of a control loop, 116 million in 
 `allocate` and `release` are inline, and each call of them adds a few hundred instructions to a program. If you call them from many places, wrap them in functions of your own.
 
 ## What's proved
-- No allocation or release reports more steps than its ceiling, even if it's refused.
-- Both calls always end, and neither uses the heap.
+These hold for an arena of any size, after any series of calls, and whatever you write in your blocks.
+
+- **Live blocks never overlap.** Each is inside the arena, at a multiple of 8, and `bytes` lends exactly as many bytes as were asked for.
+- **A block keeps its contents until it's released.** No allocation or release changes them, and nor does filling another block.
+- **Once everything is released, the arena is one free block,** and it then accepts any size up to its capacity less 8.
+- **No allocation or release takes more steps than its ceiling,** even if it's refused. The steps that it reports are the reads, writes and scans that it made through heap/counted.stet, and it never borrows the arena's bytes to get around that count.
+- A request isn't refused while a free block is 1/32 larger than the one that it needs, with its header. Nor is it refused while there's that much room between live blocks, allowing each its header and 16 bytes of padding.
 - A refused allocation or release leaves the arena exactly as it was.
-- A release is accepted exactly when its offset is live. It makes that offset stop being live, an allocation makes its offset live, and neither changes whether any other is.
+- A release is accepted exactly when its offset is live. It makes that offset stop being live, an allocation makes live an offset that wasn't, and neither changes whether any other is.
+- `new`, `allocate`, `release`, `is_live`, `bytes` and `survey` never panic.
+- `allocate`, `release` and `survey` always end, and the first two never use the heap.
+- A survey's three totals of bytes add up to the capacity, and its largest free block is the largest.
 - Each block size falls in the class that covers it, and no class is wider than 8 bytes or 1/32 of its smallest size, whichever is more.
 
-These cover the calls that return or fail. That no call panics is only tested, and each index and sum that isn't proved safe is checked at run time.
+The claims are in flightalloc.stet and proved.stet. They rest on one invariant, which is in heap/invariant.stet.
+
+### Where the proofs stop
+- A negative size or a bad capacity is checked at run time, where you make the call, and panics. So does an index outside the bytes that you were lent. `new` can also run out of memory.
+- The count of steps covers the seven accesses that `steps_taken` lists in heap/counted.stet. One that's added there has to be added to that list.
+- No claim limits work that touches no bookkeeping, such as a loop of arithmetic. That's only tested, as below.
+- Nothing is proved about the flight.
+
+The build keeps about 30 bounds checks that the proofs show can't fail, and `stet add` lists them as unproved guards, along with the loop in `survey`. A program that writes to a block proves the package's invariant again, which adds about a minute to its first `stet prove`. It can then say `claim never panics` of its own calls. `must not panic` still rejects a call of `release`, so use `must only panic explicitly` with that claim, as slow/importer.sh does.
 
 ## What's only tested
-- Live blocks never overlap, and their contents stay untouched until they're released.
-- Once everything is released, the arena is one free block.
-- A request isn't refused while a free block is 1/32 larger than the one that it needs.
-- The steps that a call reports are all that it took, and both ceilings can be reached. The bookkeeping is private to heap/counted.stet, which counts each access.
+- The machine code of `allocate` and `release` has no loop and no call, and at most 500 instructions each. test/straight_line.sh reads it, for the machine that the test runs on.
+- Both ceilings can be reached.
+- A survey's counts of blocks, and how its bytes are divided among the three totals.
 - Each call gives the same offset, refusal and steps as the untuned allocator in tests/plain_arena.tests.
 
-tests/model.tests checks the first three by making generated series of calls on both the arena and a plain list of blocks, and tests/same_answers.tests checks the last in the same way. The scripts in test/ compare the whole flight with its saved report, and work at the top of the largest arena, which takes 4 GiB of memory.
+tests/model.tests makes generated series of calls on both the arena and a plain list of blocks, in arenas of up to 4 MiB and with blocks of up to 1 MiB. It also tries the 1/32 limit at its edge, for blocks of 256 bytes to 2 MiB. tests/same_answers.tests makes the comparison with the untuned allocator. The other scripts in test/ compare the whole flight with its saved report, and work at the top of the largest arena, which takes 4 GiB of memory.
+
+`stet test --scripts` doesn't run slow/importer.sh, which proves a program that has added the package. Run it after you change a proof, since it's stricter than `stet prove` is here.
