@@ -125,7 +125,7 @@ pub inline fn Arena.allocate(edit self, size: Size) -> Allocation fails NoRoom {
   claim never frees
 
   // These two would reach the bookkeeping without taking a step.
-  claim never uses counted.end_of_loan
+  claim never uses counted.size_of_loan
   claim never uses Word.new
 
   var meter = Meter.new()
@@ -166,7 +166,7 @@ pub inline fn Arena.release(edit self, offset: Int) -> Int fails NotLive {
   claim never frees
 
   // These two would reach the bookkeeping without taking a step.
-  claim never uses counted.end_of_loan
+  claim never uses counted.size_of_loan
   claim never uses Word.new
 
   var meter = Meter.new()
@@ -190,7 +190,7 @@ pub inline fn Arena.is_live(self, offset: Int) -> Bool {
 // for. Returns none if no live block has this offset.
 pub inline fn Arena.bytes(self, offset: Int) -> edit [u8]? {
   if not @is_live(offset) { return none }
-  @blocks.contents(block_at(offset))
+  @blocks.contents(offset)
 }
 
 // Visits every block, so its time has no ceiling. Keep it out of the control loop.

@@ -8,8 +8,8 @@ part invariant, lemmas
 import ./counted { Memory, Meter, other_words_are_kept, same_words_have_same_bytes }
 import ./free_lists { FreeLists, head_is_listed, listed_block_has_head, only_links_matter }
 import ./layout {
-  Block, follows_free, follows_free_flag, footer_before, free_flag, header_size, is_free, min_span,
-  no_block, offset_of, size_at, span_for, span_in, tag_at,
+  Block, block_at, follows_free, follows_free_flag, footer_before, free_flag, header_size, is_free,
+  min_span, no_block, offset_of, size_at, span_for, span_in, tag_at,
 }
 import ./size_class { Class, Span, alignment, class_count, class_of, compare_spans, is_in_class }
 import ./table { Table, absent }
@@ -279,8 +279,8 @@ pub inline fn Blocks.size_of(self, block: Block, edit meter: Meter) -> u32 {
 }
 
 // Lends the bytes of a block that's in use.
-pub inline fn Blocks.contents(self, block: Block) -> edit [u8] {
-  @memory.contents(offset_of(block), @size_to_lend(block))
+pub inline fn Blocks.contents(self, offset: Int) -> edit [u8] {
+  @memory.contents(offset, @size_to_lend(block_at(offset)))
 }
 
 // A function that lends a place can't have claims, so this one makes them for `contents`.

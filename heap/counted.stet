@@ -109,12 +109,12 @@ pub inline fn Memory.store(edit self, at: Int, value: u32, edit meter: Meter) {
 }
 
 // Lends a block's contents to its owner. They aren't bookkeeping, so they cost no steps.
-pub inline fn Memory.contents(self, at: Int, size: Int) -> edit [u8] {
-  @bytes[at..end_of_loan(at, size)]
+pub inline fn Memory.contents(self, at: Int, size: u32) -> edit [u8] {
+  @bytes[at..at + size_of_loan(size)]
 }
 
 // A claim can't name `contents`, which returns a place. So one that rules it out names this.
-inline fn end_of_loan(at: Int, size: Int) -> Int { at + size }
+inline fn size_of_loan(size: u32) -> u32 { size }
 
 // These differ at most in the bytes from `start` up to `end`.
 pub spec fn Memory.differs_within(self, other: Memory, start: Int, end: Int) -> Bool {
