@@ -19,6 +19,13 @@ test "a request too large for any arena is refused" {
   expect arena.allocate(each(0xffff_fff8, 1 << 32, 1 << 56)) fails NoRoom { .. }
 }
 
+test "a size of more than 2^56 is refused like any other that's too large" {
+  var arena = Arena.new(64)
+  size = each((1 << 56) + 1, Int.max_value() - 7, Int.max_value())
+  expect arena.allocate(size) fails NoRoom { steps: 0, .. }
+  expect arena.survey() == one_free_block(64)
+}
+
 test "a block lends exactly the bytes that were asked for" {
   var arena = Arena.new(64)
   word = arena.allocate(5).offset
