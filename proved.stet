@@ -21,7 +21,37 @@ pub fn write(edit arena: Arena, offset: Int, contents: [u8]) {
   if edit arena.bytes(offset) is some(bytes) { bytes.copy_from(contents) }
 }
 
-// `bytes` returns a place, and so can't make this claim itself.
+// A call's own `claim never panics` starts once its arguments fit their types. These pass plain
+// numbers, as a caller does, and ask of them only what NOTES.md does.
+
+pub fn make(capacity: Int) -> Arena {
+  proved require 16 <= capacity <= 0xffff_fff8 and capacity % 8 == 0
+  claim never panics
+
+  Arena.new(capacity)
+}
+
+pub fn allocate(edit arena: Arena, size: Int) -> Int? {
+  proved require size >= 0
+  claim never panics
+  claim if size > (old arena).capacity() { result is none and identical(arena, old arena) }
+
+  block = arena.allocate(size) catch _ { return none }
+  block.offset
+}
+
+pub fn release(edit arena: Arena, offset: Int) {
+  claim never panics
+
+  _ = arena.release(offset) catch _ { return }
+}
+
+pub fn is_live(arena: Arena, offset: Int) -> Bool {
+  claim never panics
+
+  arena.is_live(offset)
+}
+
 pub fn size_of(arena: Arena, offset: Int) -> Size? {
   claim never panics
 
