@@ -73,8 +73,11 @@ pub inline fn Arena.new(capacity: Capacity) -> Arena {
 // The arena's size in bytes. An empty arena has room for one block of 8 bytes less than this.
 pub fn Arena.capacity(self) -> Size { @blocks.capacity() }
 
-// Takes a block of `size` bytes, which may be 0. The bytes aren't cleared.
-pub inline fn Arena.allocate(edit self, size: Size) -> Allocation fails NoRoom {
+// Takes a block of `size` bytes, which may be 0. The bytes aren't cleared. A size that's too large
+// is refused, however large it is, so this takes an Int, where a Size would end at 2^56.
+pub inline fn Arena.allocate(edit self, size: Int) -> Allocation fails NoRoom {
+  require size >= 0
+
   claim if succeeds {
     result.steps == steps_taken() and result.steps <= allocate_ceiling
   }
@@ -87,7 +90,7 @@ pub inline fn Arena.allocate(edit self, size: Size) -> Allocation fails NoRoom {
 
   // It's never refused while a free block is 1/32 larger than the one that it needs, or while
   // there's that much room between live blocks. An empty arena has room for all that fits.
-  spec needed = max(16, (size + 8).round_up(8))
+  spec needed = max(16, (size + 15) / 8 * 8)
   claim if fails { @survey().largest_free_block * 32 < needed * 33 }
   claim if fails {
     every start: Int {

@@ -1,7 +1,7 @@
 // Gives each inline call a function of its own, for straight_line.sh to read.
 import flightalloc { Arena }
 
-export fn allocate(edit arena: Arena, size: Size) -> Int {
+export fn allocate(edit arena: Arena, size: Int) -> Int {
   arena.allocate(size).steps catch refusal { refusal.steps }
 }
 

@@ -21,7 +21,7 @@ pub fn PlainArena.new(capacity: Int) -> PlainArena {
   arena
 }
 
-pub fn PlainArena.allocate(edit self, size: Size) -> Answer {
+pub fn PlainArena.allocate(edit self, size: Int) -> Answer {
   @steps = 0
   if size > @capacity - 8 { return @answer(none) }
   needed = max(16, (8 + size).round_up(8))

@@ -10,7 +10,7 @@ fn Twins.new(capacity: Capacity) -> Twins {
   Twins { arena: Arena.new(capacity), plain: PlainArena.new(capacity) }
 }
 
-fn Twins.allocate(edit self, size: Size) -> Int? {
+fn Twins.allocate(edit self, size: Int) -> Int? {
   expected = @plain.allocate(size)
   block = @arena.allocate(size) catch refusal {
     expect Answer { offset: none, steps: refusal.steps } == expected
@@ -41,7 +41,8 @@ fn Twins.release_nth(edit self, n: Int) {
 
 type SmallCapacity = Int where 2 <= it <= 1024  // In units of 8 bytes.
 type LargeSize = Int where 0 <= it <= 9000
-type Call = small(u8) | large(LargeSize) | any_size(Size) | release(u8) | release_any(Int)
+type AnySize = Int where it >= 0
+type Call = small(u8) | large(LargeSize) | any_size(AnySize) | release(u8) | release_any(Int)
 
 test "any series of calls gets the plain answers" (units: SmallCapacity, calls: List<Call>) {
   var twins = Twins.new(units * 8)
