@@ -13,6 +13,11 @@ test "a flight gives everything back unharmed, however short of room it is" {
     == Survey { free_blocks: 1, free_bytes: capacity, largest_free_block: capacity }
 }
 
+test "a flight whose surveys all find the arena empty reports it as free" {
+  fullest = fly(ticks_per_second, 16, 2).record.fullest
+  expect fullest == Survey { free_blocks: 1, free_bytes: 16, largest_free_block: 16 }
+}
+
 test "a damaged block is noticed" {
   var mission = Mission.new(4096, 1)
   mission.run(:gyro, 0)
