@@ -23,6 +23,12 @@ pub data Record {
 }
 
 pub type Recorder { pub readonly arena: Arena, pub readonly record: Record, bytes_in_use: Int }
+  // The survey that's reported accounts for every byte of this arena.
+  claim bytes_in(@record.fullest) == @arena.capacity()
+
+spec fn bytes_in(survey: Survey) -> Int {
+  survey.requested_bytes + survey.overhead_bytes + survey.free_bytes
+}
 
 pub fn Recorder.new(capacity: Capacity) -> Recorder {
   Recorder { arena: Arena.new(capacity), record: Record {}, bytes_in_use: 0 }
