@@ -18,8 +18,8 @@ pub data Record {
   peak_bytes: Int = 0,
   // The end of the furthest block that was ever handed out.
   high_water: Int = 0,
-  // The survey that found the most bytes in use.
-  fullest: Survey = Survey {},
+  // The survey that found the most bytes in use. The first is of the new arena.
+  fullest: Survey,
 }
 
 pub type Recorder { pub readonly arena: Arena, pub readonly record: Record, bytes_in_use: Int }
@@ -31,7 +31,9 @@ spec fn bytes_in(survey: Survey) -> Int {
 }
 
 pub fn Recorder.new(capacity: Capacity) -> Recorder {
-  Recorder { arena: Arena.new(capacity), record: Record {}, bytes_in_use: 0 }
+  arena = Arena.new(capacity)
+  record = Record { fullest: arena.survey() }
+  Recorder { arena, record, bytes_in_use: 0 }
 }
 
 // Copies some bytes into a new block, and returns its offset, or none if there's no room.
