@@ -1,3 +1,5 @@
+import ./recorder { damage }
+
 test "the calendar and the noise are large enough for every task" {
   expect Task.all.all(task => 1 <= task.lives.0 and task.lives.1 < calendar_size)
   expect Task.all.all(task => task.sizes.1 < noise_size)
@@ -24,4 +26,12 @@ test "a damaged block is noticed" {
   mission.noise.fill(0)  // The blocks no longer match what they were copied from.
   mission.release_everything()
   expect mission.damaged_blocks == 8
+}
+
+test "a damaged reading is noticed" {
+  var mission = Mission.new(4096, 1)
+  mission.control(Leg.first())
+  damage(edit mission.recorder, try mission.reading, 0)
+  mission.control(Leg.first().next())
+  expect mission.damaged_blocks == 1
 }
