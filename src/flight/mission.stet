@@ -59,9 +59,7 @@ fn Mission.new(capacity: Capacity, seed: Int) -> Mission {
 pub fn fly(ticks: Int, capacity: Capacity, seed: Int) -> Outcome {
   var mission = Mission.new(capacity, seed), leg = Leg.first(), furthest_off_route = 0.0
   for tick in 0..ticks {
-    mission.release_due(tick)
-    mission.control(leg)
-    for task in Task.all { mission.run(task, tick) }
+    mission.run_tick(tick, leg)
     if tick % ticks_between_surveys == 0 { mission.recorder.take_survey() }
     furthest_off_route = max(furthest_off_route, mission.quadcopter.metres_off_route(leg))
     leg = leg.next()
@@ -74,6 +72,12 @@ pub fn fly(ticks: Int, capacity: Capacity, seed: Int) -> Outcome {
     furthest_off_route,
     at_end: mission.recorder.arena.survey(),
   }
+}
+
+fn Mission.run_tick(edit self, tick: Int, leg: Leg) {
+  @release_due(tick)
+  @control(leg)
+  for task in Task.all { @run(task, tick) }
 }
 
 // A reading waits in the arena for a tick before the autopilot uses it. If there was no room for

@@ -35,3 +35,22 @@ test "a damaged reading is noticed" {
   mission.control(Leg.first().next())
   expect mission.damaged_blocks == 1
 }
+
+type Ticks = Int where 0 <= it < 4
+
+// The blocks are found by asking the arena, so this covers any kind that the mission takes.
+test "damage to any live block is noticed once" (before: Ticks, after: Ticks, n: Size, at: Size) {
+  var mission = Mission.new(512, 1), leg = Leg.first()
+  for tick in 0..=before + after {
+    mission.run_tick(tick, leg)
+    leg = leg.next()
+    if tick == before {
+      offsets = List.filled_by(512, offset => offset)
+      live = offsets.filter(offset => mission.recorder.arena.is_live(offset))
+      damage(edit mission.recorder, live[n % live.size], at)
+    }
+  }
+
+  mission.release_everything()
+  expect mission.damaged_blocks == 1
+}
