@@ -41,6 +41,8 @@ type Mission {
   calendar: Calendar,
   // The block that holds the last tick's sensor reading.
   reading: Int? = none,
+  // What that block should still contain.
+  last_reading: [u8; reading_size] = [0; reading_size],
   damaged_blocks: Int = 0,
 }
 
@@ -83,15 +85,18 @@ fn Mission.run_tick(edit self, tick: Int, leg: Leg) {
 // A reading waits in the arena for a tick before the autopilot uses it. If there was no room for
 // it, the motors stay as they were.
 fn Mission.control(edit self, leg: Leg) {
-  if @reading is some(offset) {
-    @quadcopter.steer(@recorder.contents(offset), leg)
-    @recorder.release(offset)
-  }
+  if @reading is some(offset) { @quadcopter.steer(@recorder.contents(offset), leg) }
+  @release_reading()
 
   @quadcopter.drift(edit @rng)
-  var reading = [u8(0); reading_size]
-  @quadcopter.write_reading(edit reading)
-  @reading = @recorder.store(reading)
+  @quadcopter.write_reading(edit @last_reading)
+  @reading = @recorder.store(@last_reading)
+}
+
+fn Mission.release_reading(edit self) {
+  offset = @reading.take() else return
+  if @recorder.contents(offset) != @last_reading { @damaged_blocks += 1 }
+  @recorder.release(offset)
 }
 
 // A task that's refused a block does without it.
@@ -117,6 +122,6 @@ fn Mission.release_due(edit self, tick: Int) {
 }
 
 fn Mission.release_everything(edit self) {
-  if @reading.take() is some(offset) { @recorder.release(offset) }
+  @release_reading()
   for tick in 0..calendar_size { @release_due(tick) }
 }
