@@ -1,6 +1,7 @@
 #!/bin/sh
-# Reads the machine code of `allocate` and `release`. The claims count accesses to bookkeeping, and
-# wouldn't see a loop that makes none. With no loop and no call, each instruction runs at most once.
+# Reads the machine code of the calls that a control loop makes. The claims count the accesses that
+# `allocate` and `release` make to bookkeeping, and wouldn't see a loop that makes none, or one in
+# `is_live` or `bytes`. With no loop and no call, each instruction runs at most once.
 set -e
 
 most_instructions=500
@@ -18,7 +19,7 @@ stop() {
   exit 1
 }
 
-for name in allocate release; do
+for name in allocate release is_live last_byte; do
   code=$(listing $name)
   if has_loop "$code"; then stop "$name has a loop"; fi
   if has_call "$code"; then stop "$name calls other code"; fi

@@ -9,6 +9,13 @@ export fn release(edit arena: Arena, offset: Int) -> Int {
   arena.release(offset) catch refusal { refusal.steps }
 }
 
+export fn is_live(arena: Arena, offset: Int) -> Bool { arena.is_live(offset) }
+
+export fn last_byte(arena: Arena, offset: Int) -> Int {
+  bytes = arena.bytes(offset) else return -1
+  bytes.last() else return -1
+}
+
 // These two do work that has no ceiling, which the script has to notice.
 export fn loops(arena: Arena) -> Int {
   var offset = 8
