@@ -20,10 +20,16 @@ import local/flightalloc { Arena }
 fn main() {
   claim never panics
 
+  // The numbers come from outside, so that the proof can't depend on a new arena or a known size.
   var arena = Arena.new(4096)
-  block = arena.allocate(5)
-  if edit arena.bytes(block.offset) is some(bytes) { bytes.copy_from("hover") }
-  _ = arena.release(block.offset)
+  for arg in Env.args() {
+    number = arg.to_int() else continue
+    if number < 0 { continue }
+    block = arena.allocate(number) catch _ { continue }
+    if edit arena.bytes(block.offset) is some(bytes) { bytes.fill(1) }
+    Console.print("{arena.is_live(number)} {arena.survey()}")
+    _ = arena.release(number) catch _ { continue }
+  }
 }
 END
 
