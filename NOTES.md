@@ -1,8 +1,9 @@
 # Notes
 
 ## Open questions
-- SPEC.md doesn't say when a request may be refused. No list is ever walked, so a request can be refused while a free block that only just fits is second in its list. Rule 5 limits that to 1/32 of the block. Is that close enough?
-- A block is named by its offset alone. So once a released offset has been handed out again, a second release of the old one releases the new block, as with C's `free`. Should callers get a handle with a generation instead?
+- SPEC.md doesn't say when a request may be refused. No list is ever walked, so a request can be refused while a free block that only just fits is second in its list. So releasing a block can make a request fail that would have succeeded: 1,032 bytes fit a lone free block of 1,040, and are refused once one of 1,024 has been released too. Rule 5 limits that to 1/32 of the block. Is that close enough?
+- A block is named by its offset alone. So once a released offset has been handed out again, a second release of the old one releases the new block, as with C's `free`, and two owners can then be given the same bytes. An offset from another arena can do the same. Should callers get a handle with a generation instead?
+- A negative size panics, which ends a control loop's program. That makes a caller's bad arithmetic obvious. Should it be refused with `NoRoom` instead?
 
 ## Rules that must always hold
 1. No two live blocks overlap, and each is inside the arena and as large as I asked.

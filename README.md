@@ -18,7 +18,7 @@ demo/main.stet goes on to handle a refusal.
 | Call | What it does |
 |-|-|
 | `Arena.new(capacity)` | Makes an arena of 16 to 2^32 - 8 bytes, in multiples of 8. Check a number from outside with `Capacity.of(n)`. |
-| `allocate(size)` | Returns a new block's `offset` and the `steps` taken, or fails with `NoRoom`. |
+| `allocate(size)` | Returns a new block's `offset` and the `steps` taken, or fails with `NoRoom`, however large the size is. |
 | `release(offset)` | Gives a block back and returns the steps taken, or fails with `NotLive`. |
 | `bytes(offset)` | Lends a live block's bytes, exactly as many as were asked for, to read or edit. |
 | `is_live(offset)` | Says whether a live block has that offset. |
@@ -26,6 +26,8 @@ demo/main.stet goes on to handle a refusal.
 | `survey()` | Adds up the space that's in use, free, or spent on headers and padding. |
 
 Both failures carry their `steps` too, and the ceilings are `allocate_ceiling` and `release_ceiling`. `new` and `survey` have no ceiling, so keep them out of the control loop. Forget an offset once you've released it, since the next block may get the same one.
+
+While you edit one block you can't borrow another. To copy between two, go through an array on the stack, since `copy` would use the system's heap.
 
 ## Steps and space
 A *step* is one read or one write of a 32-bit word of bookkeeping, or one bit scan. That covers headers, links, list heads and bitmaps. A block under 4 KiB has its size class looked up in a table in place of a scan, which is one step too. Arithmetic, comparisons and bounds checks are free, and a step isn't a unit of time, since any read may miss the cache.
@@ -44,7 +46,7 @@ Each power of two has 32 size classes. A block has an 8-byte header, is padded t
     stet build src/flight/main.stet -o tmp/flight
     tmp/flight
 
-This flies a simulated quadcopter for 20 minutes at 1,000 ticks a second. Its autopilot steers by readings that pass through the arena, while eight tasks take blocks of 8 bytes to 160 KB, keep them for up to 15 seconds, and check their contents. The run takes about 2 seconds and 5 MB on the machine that it was tuned on, and prints:
+This flies a simulated quadcopter for 20 minutes at 1,000 ticks a second. Its autopilot steers by readings that pass through the arena, while eight tasks take blocks of 8 bytes to 160 KB, keep them for up to 15 seconds, and give them back. Every block's contents are checked when it's released. The run takes about 2 seconds and 5 MB on the machine that it was tuned on, and prints:
 
     Flew for 1200 s, at most 0.3 m off its route.
     Made 38,847,332 requests of an arena of 4,194,304 bytes.
@@ -85,7 +87,7 @@ These hold for an arena of any size, after any series of calls, and whatever you
 - A request isn't refused while a free block is 1/32 larger than the one that it needs, with its header. Nor is it refused while there's that much room between live blocks, allowing each its header and 16 bytes of padding.
 - A refused allocation or release leaves the arena exactly as it was.
 - A release is accepted exactly when its offset is live. It makes that offset stop being live, an allocation makes live an offset that wasn't, and neither changes whether any other is.
-- `new`, `allocate`, `release`, `is_live`, `bytes` and `survey` never panic.
+- `new`, `allocate`, `release`, `is_live`, `bytes` and `survey` never panic, unless you pass a negative size or a bad capacity.
 - `allocate`, `release` and `survey` always end, and the first two never use the heap.
 - A survey's three totals of bytes add up to the capacity, and its largest free block is the largest.
 - Each block size falls in the class that covers it, and no class is wider than 8 bytes or 1/32 of its smallest size, whichever is more.
@@ -94,16 +96,17 @@ The claims are in flightalloc.stet and proved.stet. They rest on one invariant, 
 
 ### Where the proofs stop
 - A negative size or a bad capacity is checked at run time, where you make the call, and panics. So does an index outside the bytes that you were lent. `new` can also run out of memory.
-- The count of steps covers the seven accesses that `steps_taken` lists in heap/counted.stet. One that's added there has to be added to that list.
-- No claim limits work that touches no bookkeeping, such as a loop of arithmetic. That's only tested, as below.
-- Nothing is proved about the flight.
+- The count of steps covers the seven accesses that `steps_taken` lists in heap/counted.stet. It wouldn't see a new kind of access, a scan or a field that's kept outside that file, or whole `Word`s being copied or compared. The code has none of those today.
+- No claim limits work that touches no bookkeeping, such as a loop of arithmetic, or the work of `is_live` and `bytes`. That's only tested, as below.
+- Of the flight, it's only proved that the survey that it keeps adds up to the arena's size.
 
-The build keeps about 30 bounds checks that the proofs show can't fail, and `stet add` lists them as unproved guards, along with the loop in `survey`. A program that writes to a block proves the package's invariant again, which adds about a minute to its first `stet prove`. It can then say `claim never panics` of its own calls. `must not panic` still rejects a call of `release`, so use `must only panic explicitly` with that claim, as slow/importer.sh does.
+The build keeps about 30 bounds checks that the proofs show can't fail, and `stet add` lists them as unproved guards, along with the loop in `survey`. A program that writes to a block proves the package's invariant again, which adds about a minute to its first `stet prove`. It can then say `claim never panics` of its own calls. `must not panic` rejects calls of `allocate`, `release`, `bytes` and `survey`, so use `must only panic explicitly` with that claim, as slow/importer.sh does.
 
 ## What's only tested
-- The machine code of `allocate` and `release` has no loop and no call, and at most 500 instructions each. test/straight_line.sh reads it, for the machine that the test runs on.
+- The machine code of `allocate`, `release`, `is_live` and `bytes` has no loop and no call, and at most 500 instructions each. test/straight_line.sh reads it, for the machine that the test runs on.
 - Both ceilings can be reached.
 - A survey's counts of blocks, and how its bytes are divided among the three totals.
+- The flight notices damage to any of its blocks.
 - Each call gives the same offset, refusal and steps as the untuned allocator in tests/plain_arena.tests.
 
 tests/model.tests makes generated series of calls on both the arena and a plain list of blocks, in arenas of up to 4 MiB and with blocks of up to 1 MiB. It also tries the 1/32 limit at its edge, for blocks of 256 bytes to 2 MiB. tests/same_answers.tests makes the comparison with the untuned allocator. The other scripts in test/ compare the whole flight with its saved report, and work at the top of the largest arena, which takes 4 GiB of memory.

@@ -2,7 +2,8 @@
 // table lookup that stands in for it.
 //
 // The allocator keeps all of its state in the types below. Their fields are private, so it can't
-// touch a word without paying for it.
+// get at a word's value without paying for it. Don't copy, swap or compare a whole Word: that isn't
+// counted, and no claim would notice.
 
 // The steps that a call has really taken so far, whichever meter they were charged to.
 pub spec fn steps_taken() -> Int {
