@@ -26,6 +26,36 @@ test "a size of more than 2^56 is refused like any other that's too large" {
   expect arena.survey() == one_free_block(64)
 }
 
+test "a negative size is refused, and the arena can still be taken whole" {
+  var arena = Arena.new(64)
+  expect arena.allocate(-1) fails NoRoom { size: -1, steps: 0 }
+  expect arena.survey() == one_free_block(64)
+  expect arena.allocate(56).offset == 8
+}
+
+// With a header added, or cut to 32 bits, each of these would look like a size that fits.
+test "a negative size is refused as it was given, and harms no live block" {
+  var arena = Arena.new(4096)
+  expect arena.allocate(5).offset == 8
+  edit bytes = try arena.bytes(8)
+  bytes.copy_from("hover")
+  for negative in [-7, -8, -9, -4_294_967_288, -4_294_967_296, Int.min_value()] {
+    expect arena.allocate(negative) fails NoRoom { size: negative, steps: 0 }
+  }
+
+  expect arena.bytes(8) == "hover"
+  expect arena.allocate(0).offset == 24
+}
+
+test "a full arena refuses a negative size without looking for a block" {
+  var arena = Arena.new(16)
+  expect arena.allocate(8).offset == 8
+  expect arena.allocate(-1) fails NoRoom { size: -1, steps: 0 }
+  expect arena.allocate(0) fails NoRoom { size: 0, steps: 4 }
+  _ = arena.release(8)
+  expect arena.survey() == one_free_block(16)
+}
+
 test "a block lends exactly the bytes that were asked for" {
   var arena = Arena.new(64)
   word = arena.allocate(5).offset
@@ -100,6 +130,7 @@ test "contents that look like a header aren't taken for a block" {
 
 test "a refusal says what was asked" {
   expect "{NoRoom { size: 9, steps: 4 }}" == "the arena has no room for a block of size 9"
+  expect "{NoRoom { size: -1, steps: 0 }}" == "the arena has no room for a block of size -1"
   expect "{NotLive { offset: 9, steps: 0 }}" == "no live block has offset 9"
 }
 
