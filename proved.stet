@@ -32,9 +32,10 @@ pub fn make(capacity: Int) -> Arena {
 }
 
 pub fn allocate(edit arena: Arena, size: Int) -> Int? {
-  proved require size >= 0
   claim never panics
-  claim if size > (old arena).capacity() { result is none and identical(arena, old arena) }
+  claim if size < 0 or size > (old arena).capacity() {
+    result is none and identical(arena, old arena)
+  }
 
   block = arena.allocate(size) catch _ { return none }
   block.offset

@@ -24,7 +24,6 @@ fn main() {
   var arena = Arena.new(4096)
   for arg in Env.args() {
     number = arg.to_int() else continue
-    if number < 0 { continue }
     block = arena.allocate(number) catch _ { continue }
     if edit arena.bytes(block.offset) is some(bytes) { bytes.fill(1) }
     Console.print("{arena.is_live(number)} {arena.survey()}")

@@ -23,7 +23,7 @@ pub fn PlainArena.new(capacity: Int) -> PlainArena {
 
 pub fn PlainArena.allocate(edit self, size: Int) -> Answer {
   @steps = 0
-  if size > @capacity - 8 { return @answer(none) }
+  if size < 0 or size > @capacity - 8 { return @answer(none) }
   needed = max(16, (8 + size).round_up(8))
 
   var class = @class_of(needed)

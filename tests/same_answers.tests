@@ -41,8 +41,7 @@ fn Twins.release_nth(edit self, n: Int) {
 
 type SmallCapacity = Int where 2 <= it <= 1024  // In units of 8 bytes.
 type LargeSize = Int where 0 <= it <= 9000
-type AnySize = Int where it >= 0
-type Call = small(u8) | large(LargeSize) | any_size(AnySize) | release(u8) | release_any(Int)
+type Call = small(u8) | large(LargeSize) | any_size(Int) | release(u8) | release_any(Int)
 
 test "any series of calls gets the plain answers" (units: SmallCapacity, calls: List<Call>) {
   var twins = Twins.new(units * 8)
