@@ -3,20 +3,20 @@
 ## Open questions
 - SPEC.md doesn't say when a request may be refused. No list is ever walked, so a request can be refused while a free block that only just fits is second in its list. So releasing a block can make a request fail that would have succeeded: 1,032 bytes fit a lone free block of 1,040, and are refused once one of 1,024 has been released too. Rule 5 limits that to 1/32 of the block. Is that close enough?
 - A block is named by its offset alone. So once a released offset has been handed out again, a second release of the old one releases the new block, as with C's `free`, and two owners can then be given the same bytes. An offset from another arena can do the same. Should callers get a handle with a generation instead?
-- A negative size panics, which ends a control loop's program. That makes a caller's bad arithmetic obvious. Should it be refused with `NoRoom` instead?
 
 ## Rules that must always hold
 1. No two live blocks overlap, and each is inside the arena and as large as I asked.
 2. What I put in a block stays there until I release it.
 3. No allocation or release takes more steps than the published ceiling, even one that's refused.
 4. A request that's refused leaves the arena exactly as it was.
-5. I'm never refused while a free block is 1/32 larger than the one that I need.
+5. I'm never refused a size of 0 or more while a free block is 1/32 larger than the one that I need.
 6. Once I've released everything, the arena is one free block again.
 7. Releasing an offset that isn't a live block's is refused, and harms nothing.
-8. No call panics, unless I pass a negative size or a bad capacity.
+8. Once I have an arena, no number that I pass to one of its calls stops my program. `new` only stops it for a bad capacity, or if memory runs out.
+9. A negative size is always refused, and leaves the arena exactly as it was.
 
 ## Other rules
-- A request for 0 bytes gets a block of its own, with no bytes. A negative size is the caller's mistake, and panics.
+- A request for 0 bytes gets a block of its own, with no bytes.
 - A new block's bytes aren't cleared, and may hold what an earlier block did.
 - A block isn't split if less than 16 bytes would be left, so it can have 8 more bytes of padding.
 - An arena can't be copied. All of its memory is written when it's made, so that no later call is the first to touch a page.

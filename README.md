@@ -18,7 +18,7 @@ demo/main.stet goes on to handle a refusal.
 | Call | What it does |
 |-|-|
 | `Arena.new(capacity)` | Makes an arena of 16 to 2^32 - 8 bytes, in multiples of 8. Check a number from outside with `Capacity.of(n)`. |
-| `allocate(size)` | Returns a new block's `offset` and the `steps` taken, or fails with `NoRoom`, however large the size is. |
+| `allocate(size)` | Returns a new block's `offset` and the `steps` taken, or fails with `NoRoom`. The size can be any Int, and a negative one is always refused. |
 | `release(offset)` | Gives a block back and returns the steps taken, or fails with `NotLive`. |
 | `bytes(offset)` | Lends a live block's bytes, exactly as many as were asked for, to read or edit. |
 | `is_live(offset)` | Says whether a live block has that offset. |
@@ -84,10 +84,11 @@ These hold for an arena of any size, after any series of calls, and whatever you
 - **A block keeps its contents until it's released.** No allocation or release changes them, and nor does filling another block.
 - **Once everything is released, the arena is one free block,** and it then accepts any size up to its capacity less 8.
 - **No allocation or release takes more steps than its ceiling,** even if it's refused. The steps that it reports are the reads, writes and scans that it made through heap/counted.stet, and it never borrows the arena's bytes to get around that count.
-- A request isn't refused while a free block is 1/32 larger than the one that it needs, with its header. Nor is it refused while there's that much room between live blocks, allowing each its header and 16 bytes of padding.
+- A size that's negative, or more than the capacity less 8, is refused in 0 steps. Every `NoRoom` has the size as you gave it.
+- No other request is refused while a free block is 1/32 larger than the one that it needs, with its header. Nor is it refused while there's that much room between live blocks, allowing each its header and 16 bytes of padding.
 - A refused allocation or release leaves the arena exactly as it was.
 - A release is accepted exactly when its offset is live. It makes that offset stop being live, an allocation makes live an offset that wasn't, and neither changes whether any other is.
-- `new`, `allocate`, `release`, `is_live`, `bytes` and `survey` never panic, unless you pass a negative size or a bad capacity.
+- `new`, `allocate`, `release`, `is_live`, `bytes` and `survey` never panic, whatever numbers you pass, unless you give `new` a bad capacity.
 - `allocate`, `release` and `survey` always end, and the first two never use the heap.
 - A survey's three totals of bytes add up to the capacity, and its largest free block is the largest.
 - Each block size falls in the class that covers it, and no class is wider than 8 bytes or 1/32 of its smallest size, whichever is more.
@@ -95,7 +96,7 @@ These hold for an arena of any size, after any series of calls, and whatever you
 The claims are in flightalloc.stet and proved.stet. They rest on one invariant, which is in heap/invariant.stet.
 
 ### Where the proofs stop
-- A negative size or a bad capacity is checked at run time, where you make the call, and panics. So does an index outside the bytes that you were lent. `new` can also run out of memory.
+- A bad capacity is checked at run time, where you make the call, and panics. So does an index outside the bytes that you were lent. `new` can also run out of memory.
 - The count of steps covers the seven accesses that `steps_taken` lists in heap/counted.stet. It wouldn't see a new kind of access, a scan or a field that's kept outside that file, or whole `Word`s being copied or compared. The code has none of those today.
 - No claim limits work that touches no bookkeeping, such as a loop of arithmetic, or the work of `is_live` and `bytes`. That's only tested, as below.
 - Of the flight, it's only proved that the survey that it keeps adds up to the arena's size.

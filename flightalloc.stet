@@ -73,11 +73,9 @@ pub inline fn Arena.new(capacity: Capacity) -> Arena {
 // The arena's size in bytes. An empty arena has room for one block of 8 bytes less than this.
 pub fn Arena.capacity(self) -> Size { @blocks.capacity() }
 
-// Takes a block of `size` bytes, which may be 0. The bytes aren't cleared. A size that's too large
-// is refused, however large it is, so this takes an Int, where a Size would end at 2^56.
+// Takes a block of `size` bytes, which may be 0. The bytes aren't cleared. A size that's negative
+// or too large is refused, so this takes any Int, where converting to a Size could panic.
 pub inline fn Arena.allocate(edit self, size: Int) -> Allocation fails NoRoom {
-  require size >= 0
-
   claim if succeeds {
     result.steps == steps_taken() and result.steps <= allocate_ceiling
   }
@@ -88,11 +86,16 @@ pub inline fn Arena.allocate(edit self, size: Int) -> Allocation fails NoRoom {
 
   claim if fails { identical(self, old self) }
 
-  // It's never refused while a free block is 1/32 larger than the one that it needs, or while
+  // A refusal has the size as it was given. One that could never fit is refused in no steps.
+  spec could_fit = 0 <= size <= (old self).capacity() - 8
+  claim if succeeds { could_fit }
+  claim if fails NoRoom(refusal) { refusal.size == size and (could_fit or refusal.steps == 0) }
+
+  // No other is refused while a free block is 1/32 larger than the one that it needs, or while
   // there's that much room between live blocks. An empty arena has room for all that fits.
   spec needed = max(16, (size + 15) / 8 * 8)
-  claim if fails { @survey().largest_free_block * 32 < needed * 33 }
-  claim if fails {
+  claim if fails and size >= 0 { @survey().largest_free_block * 32 < needed * 33 }
+  claim if fails and size >= 0 {
     every start: Int {
       every end: Int {
         if @has_gap(start, end) { (end - start) * 32 < needed * 33 }
@@ -100,7 +103,7 @@ pub inline fn Arena.allocate(edit self, size: Int) -> Allocation fails NoRoom {
     }
   }
 
-  claim if (old self).is_empty() { succeeds == (size <= @capacity() - 8) }
+  claim if (old self).is_empty() { succeeds == could_fit }
 
   // The block is new, and lends as many bytes as were asked for.
   claim if succeeds {
@@ -133,7 +136,7 @@ pub inline fn Arena.allocate(edit self, size: Int) -> Allocation fails NoRoom {
 
   var meter = Meter.new()
   proof facts_about_room(self)
-  if size > @capacity() - header_size { fail NoRoom { size, steps: meter.steps } }
+  if size < 0 or size > @capacity() - header_size { fail NoRoom { size, steps: meter.steps } }
   block = @blocks.take_block(size, edit meter) else fail NoRoom { size, steps: meter.steps }
   proof used_block_is_inside(@blocks, block)
   @live.add(offset_of(block), edit meter)
