@@ -144,6 +144,14 @@ test "an allocation can reach its ceiling" {
   expect arena.allocate(1024).steps == allocate_ceiling
 }
 
+test "an allocation that passes over a hole reports every step" {
+  var arena = Arena.new(16_384)
+  expect arena.allocate(1016).offset == 8
+  expect arena.allocate(0).offset == 1032
+  expect arena.release(8) == 16
+  expect arena.allocate(1032) == Allocation { offset: 1048, steps: 31 }
+}
+
 test "a release can reach its ceiling" {
   // Both neighbours are free, and each is the only block in its row.
   var arena = Arena.new(1 << 16)
