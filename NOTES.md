@@ -14,6 +14,7 @@
 7. Releasing an offset that isn't a live block's is refused, and harms nothing.
 8. Once I have an arena, no number that I pass to one of its calls stops my program. `new` only stops it for a bad capacity, or if memory runs out.
 9. A negative size is always refused, and leaves the arena exactly as it was.
+10. The steps that a call reports include every word of bookkeeping that it read or wrote.
 
 ## Other rules
 - A request for 0 bytes gets a block of its own, with no bytes.

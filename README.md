@@ -30,7 +30,7 @@ Both failures carry their `steps` too, and the ceilings are `allocate_ceiling` a
 While you edit one block you can't borrow another. To copy between two, go through an array on the stack, since `copy` would use the system's heap.
 
 ## Steps and space
-A *step* is one read or one write of a 32-bit word of bookkeeping, or one bit scan. That covers headers, links, list heads and bitmaps. A block under 4 KiB has its size class looked up in a table in place of a scan, which is one step too. Arithmetic, comparisons and bounds checks are free, and a step isn't a unit of time, since any read may miss the cache.
+A *step* is one read or one write of a 32-bit word of bookkeeping, or one bit scan. That covers headers, links, list heads and bitmaps. A block under 4 KiB has its size class looked up in a table in place of a scan, which is one step too. Arithmetic, comparisons and bounds checks are free, and so is reading the fixed size of the arena or of its map of live offsets. A step isn't a unit of time, since any read may miss the cache.
 
 | The worst allocation | Steps | The worst release | Steps |
 |-|-:|-|-:|
@@ -83,7 +83,7 @@ These hold for an arena of any size, after any series of calls, and whatever you
 - **Live blocks never overlap.** Each is inside the arena, at a multiple of 8, and `bytes` lends exactly as many bytes as were asked for.
 - **A block keeps its contents until it's released.** No allocation or release changes them, and nor does filling another block.
 - **Once everything is released, the arena is one free block,** and it then accepts any size up to its capacity less 8.
-- **No allocation or release takes more steps than its ceiling,** even if it's refused. The steps that it reports are the reads, writes and scans that it made through heap/counted.stet, and it never borrows the arena's bytes to get around that count.
+- **No allocation or release takes more steps than its ceiling,** even if it's refused. The steps that it reports are the reads, writes and scans that it made through heap/counted.stet, and it never borrows the arena's bytes or makes new words to get around that count. Outside that file, code that copies, compares or swaps the list heads, the bitmaps or the map of live offsets without a step doesn't compile.
 - A size that's negative, or more than the capacity less 8, is refused in 0 steps. Every `NoRoom` has the size as you gave it.
 - No other request is refused while a free block is 1/32 larger than the one that it needs, with its header. Nor is it refused while there's that much room between live blocks, allowing each its header and 16 bytes of padding.
 - A refused allocation or release leaves the arena exactly as it was.
@@ -97,7 +97,11 @@ The claims are in flightalloc.stet and proved.stet. They rest on one invariant, 
 
 ### Where the proofs stop
 - A bad capacity is checked at run time, where you make the call, and panics. So does an index outside the bytes that you were lent. `new` can also run out of memory.
-- The count of steps covers the seven accesses that `steps_taken` lists in heap/counted.stet. It wouldn't see a new kind of access, a scan or a field that's kept outside that file, or whole `Word`s being copied or compared. The code has none of those today.
+- The count of steps covers the accesses that `steps_taken` lists in heap/counted.stet. These ways around it remain, though the code uses none of them:
+  - a new function in that file that reaches a word, and isn't in that list
+  - bookkeeping that's kept in a plain field, or a scan or a table lookup that's made without the `Meter`
+  - a second field of one of that file's types, which `swap` could exchange with the first
+  - a read inside a `require`, by a helper that has a `Meter` of its own
 - No claim limits work that touches no bookkeeping, such as a loop of arithmetic, or the work of `is_live` and `bytes`. That's only tested, as below.
 - Of the flight, it's only proved that the survey that it keeps adds up to the arena's size.
 
@@ -110,6 +114,6 @@ The build keeps about 30 bounds checks that the proofs show can't fail, and `ste
 - The flight notices damage to any of its blocks.
 - Each call gives the same offset, refusal and steps as the untuned allocator in tests/plain_arena.tests.
 
-tests/model.tests makes generated series of calls on both the arena and a plain list of blocks, in arenas of up to 4 MiB and with blocks of up to 1 MiB. It also tries the 1/32 limit at its edge, for blocks of 256 bytes to 2 MiB. tests/same_answers.tests makes the comparison with the untuned allocator. The other scripts in test/ compare the whole flight with its saved report, and work at the top of the largest arena, which takes 4 GiB of memory.
+tests/model.tests makes generated series of calls on both the arena and a plain list of blocks, in arenas of up to 4 MiB and with blocks of up to 1 MiB. It also tries the 1/32 limit at its edge, for blocks of 256 bytes to 2 MiB. tests/same_answers.tests makes the comparison with the untuned allocator. test/uncounted.sh plants uncounted accesses in a copy of the package, and expects the compiler to reject each. The other scripts in test/ compare the whole flight with its saved report, and work at the top of the largest arena, which takes 4 GiB of memory.
 
 `stet test --scripts` doesn't run slow/importer.sh, which proves a program that has added the package. Run it after you change a proof, since it's stricter than `stet prove` is here.

@@ -9,7 +9,7 @@ import ./heap/blocks {
   Blocks, bytes_are_kept, first_block_is_at_zero, gap_is_in_a_free_block, read_block,
   unused_arena_is_one_block, used_block_is_inside,
 }
-import ./heap/counted { Meter, Word, steps_taken }
+import ./heap/counted { Memory, Meter, Word, WordArray, WordList, steps_taken }
 import ./heap/layout { Block, block_at, header_size, is_free, min_span, offset_of, span_in }
 import ./heap/live_map { LiveMap }
 import ./heap/size_class { alignment }
@@ -130,9 +130,12 @@ pub inline fn Arena.allocate(edit self, size: Int) -> Allocation fails NoRoom {
   claim never allocates
   claim never frees
 
-  // These two would reach the bookkeeping without taking a step.
+  // These would reach the bookkeeping without taking a step.
   claim never uses counted.size_of_loan
   claim never uses Word.new
+  claim never uses WordArray.new
+  claim never uses WordList.new
+  claim never uses Memory.new
 
   var meter = Meter.new()
   proof facts_about_room(self)
@@ -171,9 +174,12 @@ pub inline fn Arena.release(edit self, offset: Int) -> Int fails NotLive {
   claim never allocates
   claim never frees
 
-  // These two would reach the bookkeeping without taking a step.
+  // These would reach the bookkeeping without taking a step.
   claim never uses counted.size_of_loan
   claim never uses Word.new
+  claim never uses WordArray.new
+  claim never uses WordList.new
+  claim never uses Memory.new
 
   var meter = Meter.new()
   if not @live.remove(offset, edit meter) { fail NotLive { offset, steps: meter.steps } }

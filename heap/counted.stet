@@ -2,13 +2,17 @@
 // table lookup that stands in for it.
 //
 // The allocator keeps all of its state in the types below. Their fields are private, so it can't
-// get at a word's value without paying for it. Don't copy, swap or compare a whole Word: that isn't
-// counted, and no claim would notice.
+// get at a word's value without paying for it, and they're unique, so it can't copy or compare one
+// whole. Two of the same type could still be swapped for free, so an arena has just one of each.
 
 // The steps that a call has really taken so far, whichever meter they were charged to.
 pub spec fn steps_taken() -> Int {
   Word.get.calls.size
     + Word.set.calls.size
+    + WordArray.get.calls.size
+    + WordArray.set.calls.size
+    + WordList.get.calls.size
+    + WordList.set.calls.size
     + Memory.load.calls.size
     + Memory.store.calls.size
     + Meter.lowest_bit.calls.size
@@ -52,8 +56,8 @@ pub inline fn Meter.look_up(edit self, table: [u8], index: Size) -> u8 {
   table[index]
 }
 
-// A word outside the arena, such as a bitmap or the head of a list.
-pub type Word { value: u32 }
+// A lone word outside the arena.
+pub unique type Word { value: u32 }
 
 pub fn Word.new(value: u32) -> Word { Word { value } }
 
@@ -70,8 +74,54 @@ pub inline fn Word.set(edit self, value: u32, edit meter: Meter) {
   @value = value
 }
 
+// A fixed number of words, such as the heads of the lists.
+pub unique type WordArray<n> { values: [u32; n] }
+
+pub fn WordArray.new<n>(value: u32) -> WordArray<n> { WordArray { values: [value; n] } }
+
+pub spec fn WordArray.peek<n>(self) -> [u32; n] { @values }
+
+pub inline fn WordArray.get<n>(self, index: Int, edit meter: Meter) -> u32 {
+  require 0 <= index < n
+
+  meter.steps += 1
+  @values[index]
+}
+
+pub inline fn WordArray.set<n>(edit self, index: Int, value: u32, edit meter: Meter) {
+  require 0 <= index < n
+
+  meter.steps += 1
+  @values[index] = value
+}
+
+// The same, for a number of words that depends on the arena's size.
+pub unique type WordList { values: List<u32> }
+
+pub fn WordList.new(size: Size, value: u32) -> WordList {
+  WordList { values: List.filled(size, value) }
+}
+
+pub inline fn WordList.size(self) -> Size { @values.size }
+
+pub spec fn WordList.peek(self) -> [u32] { @values }
+
+pub inline fn WordList.get(self, index: Int, edit meter: Meter) -> u32 {
+  require 0 <= index < @size()
+
+  meter.steps += 1
+  @values[index]
+}
+
+pub inline fn WordList.set(edit self, index: Int, value: u32, edit meter: Meter) {
+  require 0 <= index < @size()
+
+  meter.steps += 1
+  @values[index] = value
+}
+
 // The arena's bytes, which hold the blocks' headers and links as well as their contents.
-pub type Memory { bytes: List<u8> } where bytes.size < 1 << 32
+pub unique type Memory { bytes: List<u8> } where bytes.size < 1 << 32
 
 // The bytes don't start as zeros, since the system could then put off finding their pages until the
 // control loop first touched them.

@@ -1,13 +1,13 @@
 // Keeps a doubly linked list of free blocks for each size class, and the set of classes whose lists
 // have any. The links are inside the blocks. Nothing here walks a list.
 import ./class_set { ClassSet }
-import ./counted { Memory, Meter, Word }
+import ./counted { Memory, Meter, WordArray }
 import ./layout { Block, min_span, no_block, next_at, previous_at }
 import ./size_class { Class, alignment, class_count }
 import ./table { Table, absent }
 
 pub type FreeLists {
-  heads: [Word; class_count],
+  heads: WordArray<class_count>,
   // The classes whose lists have a block.
   filled: ClassSet,
   members: ProofOnly<Members>,
@@ -22,7 +22,7 @@ pub fn FreeLists.new() -> FreeLists {
   claim every memory: Memory { result.is_sound(memory) }
 
   FreeLists {
-    heads: [Word.new(no_block); class_count],
+    heads: WordArray.new(no_block),
     filled: ClassSet.new(),
     members: proof_only(Members { classes: Table.empty(), turns: Table.empty(), pushes: 0 }),
   }
@@ -35,7 +35,7 @@ pub inline fn FreeLists.head(self, class: Class, edit meter: Meter) -> Block {
   claim meter.has_counted(old meter, 1)
   claim result == @first(class)
 
-  @heads[class].get(edit meter)
+  @heads.get(class, edit meter)
 }
 
 // Returns the lowest class above this one that has a block.
@@ -64,8 +64,8 @@ pub inline fn FreeLists.push(
   claim @is_sound(memory) and @has_only_changed(old self, block, class)
   claim @has_only_changed_links(old memory, memory)
 
-  next = @heads[class].get(edit meter)
-  @heads[class].set(block, edit meter)
+  next = @heads.get(class, edit meter)
+  @heads.set(class, block, edit meter)
   memory.store(next_at(block), next, edit meter)
   memory.store(previous_at(block), no_block, edit meter)
   if next == no_block {
@@ -120,7 +120,7 @@ pub inline fn FreeLists.remove_head(
   claim @has_only_changed_links(old memory, memory)
 
   next = memory.load(next_at(block), edit meter)
-  @heads[class].set(next, edit meter)
+  @heads.set(class, next, edit meter)
   if next == no_block {
     @filled.remove(class, edit meter)
   } else {
@@ -136,7 +136,7 @@ pub spec fn FreeLists.class_at(self, block: Int) -> Int { @members.classes.at(bl
 pub spec fn FreeLists.is_filled(self, class: Int) -> Bool { @filled.has(class) }
 
 pub spec fn FreeLists.first(self, class: Int) -> Int {
-  if 0 <= class < class_count { @heads[class].peek() } else { no_block }
+  if 0 <= class < class_count { @heads.peek()[class] } else { no_block }
 }
 
 // The heads, the links and the bitmaps all agree about which blocks are in which list.

@@ -1,35 +1,35 @@
 // Records which offsets are those of live blocks, with one bit for each aligned offset. A header
 // couldn't tell us that, since a caller's own data can look just like one.
-import ./counted { Meter, Word }
+import ./counted { Meter, WordList }
 import ./size_class { alignment }
 
 const bytes_per_word = 32 * alignment
 
 // A live block's bit is the one that's clear. If the map started as zeros, the system could put off
 // finding its pages until the control loop first touched them.
-pub type LiveMap { words: List<Word> }
+pub type LiveMap { words: WordList }
 
 pub spec fn LiveMap.marks(self, offset: Int) -> Bool {
   opaque
-  0 <= offset < @words.size * bytes_per_word
+  0 <= offset < @words.size() * bytes_per_word
     and offset % alignment == 0
-    and not has_bit32(@words[offset / bytes_per_word].peek(), offset / alignment % 32)
+    and not has_bit32(@words.peek()[offset / bytes_per_word], offset / alignment % 32)
 }
 
 pub fn LiveMap.new(capacity: Size) -> LiveMap {
   claim every offset: Int { not result.marks(offset) }
 
-  LiveMap { words: List.filled(capacity.ceil_div(bytes_per_word), Word.new(0xffff_ffff)) }
+  LiveMap { words: WordList.new(capacity.ceil_div(bytes_per_word), 0xffff_ffff) }
 }
 
 // Every aligned offset below this has a bit.
-pub inline fn LiveMap.limit(self) -> Int { @words.size * bytes_per_word }
+pub inline fn LiveMap.limit(self) -> Int { @words.size() * bytes_per_word }
 
 pub inline fn LiveMap.has(self, offset: Size, edit meter: Meter) -> Bool {
   require offset < @limit()
   claim if offset % alignment == 0 { result == @marks(offset) }
 
-  (@words[offset / bytes_per_word].get(edit meter) & bit_for(offset)) == 0
+  (@words.get(offset / bytes_per_word, edit meter) & bit_for(offset)) == 0
 }
 
 pub inline fn LiveMap.add(edit self, offset: Size, edit meter: Meter) {
@@ -41,8 +41,8 @@ pub inline fn LiveMap.add(edit self, offset: Size, edit meter: Meter) {
     @marks(other) == (other == offset or (old self).marks(other))
   }
 
-  edit word = @words[offset / bytes_per_word]
-  word.set(word.get(edit meter) & ~bit_for(offset), edit meter)
+  index = offset / bytes_per_word
+  @words.set(index, @words.get(index, edit meter) & ~bit_for(offset), edit meter)
 }
 
 // Returns false, and changes nothing, if no live block has this offset.
@@ -57,14 +57,14 @@ pub inline fn LiveMap.remove(edit self, offset: Int, edit meter: Meter) -> Bool 
 
   if not @covers(offset) { return false }
   index = offset / bytes_per_word
-  bits = @words[index].get(edit meter)
+  bits = @words.get(index, edit meter)
   if (bits & bit_for(offset)) != 0 { return false }
-  @words[index].set(bits | bit_for(offset), edit meter)
+  @words.set(index, bits | bit_for(offset), edit meter)
   true
 }
 
 inline fn LiveMap.covers(self, offset: Int) -> Bool {
-  offset >= 0 and offset % alignment == 0 and offset / bytes_per_word < @words.size
+  offset >= 0 and offset % alignment == 0 and offset / bytes_per_word < @words.size()
 }
 
 inline fn bit_for(offset: Int) -> u32 {
