@@ -8,9 +8,10 @@ copy=$(mktemp -d)
 trap 'rm -r "$copy"' EXIT
 cp -R package.stet flightalloc.stet heap proofs "$copy"
 cd "$copy"
-status=0
+status=0 helper=
 
 # Puts the lines after the first argument before $file's line $before, and expects that error.
+# Any $helper goes at the end of the file.
 rejects() {
   error=$1
   shift
@@ -21,6 +22,7 @@ rejects() {
     echo "$file should have this line once: $before" >&2
     exit 1
   }
+  echo "$helper" >> "$file"
 
   if verdict=$(stet check flightalloc.stet 2>&1); then
     echo "$file was accepted with: $*" >&2
@@ -57,5 +59,11 @@ rejects no-index '@words[index] = @words[0]'
 rejects unknown-member '@words.reverse()'
 rejects not-comparable 'if @words == @words { return false }'
 rejects other-route 'self = LiveMap.new(0)'
+
+# A `require` may run, but a claim can't count the calls that it makes.
+file=heap/live_map.stet before='require offset < @limit(), offset % alignment == 0'
+helper='fn LiveMap.first(self, take meter: Meter) -> u32 { @words.get(0, edit meter) }'
+rejects other-route 'require @first(Meter.new()) != 0'
+rejects unmet-trait 'require @first(copy meter) != 0'
 
 exit $status
