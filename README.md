@@ -101,7 +101,7 @@ The claims are in flightalloc.stet and proved.stet. They rest on one invariant, 
   - a new function in that file that reaches a word, and isn't in that list
   - bookkeeping that's kept in a plain field, or a scan or a table lookup that's made without the `Meter`
   - a second field of one of that file's types, which `swap` could exchange with the first
-  - a read inside a `require`, by a helper that has a `Meter` of its own
+  - a read inside a `require`, by a helper in flightalloc.stet that gets a second `Meter` from `start_count`
 - No claim limits work that touches no bookkeeping, such as a loop of arithmetic, or the work of `is_live` and `bytes`. That's only tested, as below.
 - Of the flight, it's only proved that the survey that it keeps adds up to the arena's size.
 

@@ -136,8 +136,9 @@ pub inline fn Arena.allocate(edit self, size: Int) -> Allocation fails NoRoom {
   claim never uses WordArray.new
   claim never uses WordList.new
   claim never uses Memory.new
+  claim never uses Meter.new except [start_count]
 
-  var meter = Meter.new()
+  var meter = start_count()
   proof facts_about_room(self)
   if size < 0 or size > @capacity() - header_size { fail NoRoom { size, steps: meter.steps } }
   block = @blocks.take_block(size, edit meter) else fail NoRoom { size, steps: meter.steps }
@@ -180,12 +181,17 @@ pub inline fn Arena.release(edit self, offset: Int) -> Int fails NotLive {
   claim never uses WordArray.new
   claim never uses WordList.new
   claim never uses Memory.new
+  claim never uses Meter.new except [start_count]
 
-  var meter = Meter.new()
+  var meter = start_count()
   if not @live.remove(offset, edit meter) { fail NotLive { offset, steps: meter.steps } }
   @blocks.give_back(block_at(offset), edit meter)
   meter.steps
 }
+
+// Makes the one meter that an allocation or a release may have. With a second, a `require` could
+// read words, and `steps_taken` wouldn't see it.
+inline fn start_count() -> Meter { Meter.new() }
 
 // Whether a block that hasn't been released has this offset.
 pub inline fn Arena.is_live(self, offset: Int) -> Bool {

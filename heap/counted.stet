@@ -20,8 +20,8 @@ pub spec fn steps_taken() -> Int {
     + Meter.look_up.calls.size
 }
 
-// Counts the steps of one call.
-pub type Meter { pub readonly steps: Int }
+// Counts the steps of one call. It's unique so that they can't be charged to a copy.
+pub unique type Meter { pub readonly steps: Int }
 
 pub spec fn Meter.can_count(self, more: Int) -> Bool { @steps + more <= Int.max_value() }
 
