@@ -1,8 +1,7 @@
 # Notes
 
 ## Open questions
-- SPEC.md doesn't say when a request may be refused. No list is ever walked, so a request can be refused while a free block that only just fits is second in its list. So releasing a block can make a request fail that would have succeeded: 1,032 bytes fit a lone free block of 1,040, and are refused once one of 1,024 has been released too. Rule 5 limits that to 1/32 of the block. Is that close enough?
-- A block is named by its offset alone. So once a released offset has been handed out again, a second release of the old one releases the new block, as with C's `free`, and two owners can then be given the same bytes. An offset from another arena can do the same. Should callers get a handle with a generation instead?
+None.
 
 ## Rules that must always hold
 1. No two live blocks overlap, and each is inside the arena and as large as I asked.
@@ -17,6 +16,8 @@
 10. The steps that a call reports include every word of bookkeeping that it read or wrote.
 
 ## Other rules
+- No list is ever walked. So within rule 5, a request may be refused while a block that only just fits is free, even because of a release: 1,032 bytes fit a lone free block of 1,040, and are refused once one of 1,024 has been released too.
+- A block is named by its offset alone, and there are no handles. A stale offset, or another arena's, releases whichever live block has that offset now.
 - A request for 0 bytes gets a block of its own, with no bytes.
 - A new block's bytes aren't cleared, and may hold what an earlier block did.
 - A block isn't split if less than 16 bytes would be left, so it can have 8 more bytes of padding.

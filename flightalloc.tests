@@ -110,6 +110,27 @@ test "a hole is reused by a request of the same size" {
   expect arena.allocate(5000).offset == hole
 }
 
+test "a hole that only just fits isn't found behind a smaller one" {
+  var arena = Arena.new(2096)
+  for (size, offset) in [(1032, 8), (0, 1048), (1016, 1064), (0, 2088)] {
+    expect arena.allocate(size).offset == offset
+  }
+
+  _ = arena.release(8)
+  _ = arena.release(1064)
+  expect arena.allocate(1032) fails NoRoom { size: 1032, steps: 5 }
+  expect arena.survey().largest_free_block == 1040
+}
+
+test "a stale offset releases the block that has it now" {
+  var arena = Arena.new(4096)
+  expect arena.allocate(8).offset == 8
+  _ = arena.release(8)
+  expect arena.allocate(8).offset == 8
+  _ = arena.release(8)
+  expect arena.release(8) fails NotLive { offset: 8, .. }
+}
+
 test "a block can't be released twice" {
   var arena = Arena.new(64)
   offset = arena.allocate(8).offset
