@@ -105,7 +105,7 @@ The claims are in flightalloc.stet and proved.stet. They rest on one invariant, 
 - No claim limits work that touches no bookkeeping, such as a loop of arithmetic, or the work of `is_live` and `bytes`. That's only tested, as below.
 - Of the flight, it's only proved that the survey that it keeps adds up to the arena's size.
 
-The build keeps about 30 bounds checks that the proofs show can't fail, and `stet add` lists them as unproved guards, along with the loop in `survey`. A program that writes to a block proves the package's invariant again, which adds about a minute to its first `stet prove`. It can then say `claim never panics` of its own calls. `must not panic` rejects calls of `allocate`, `release`, `bytes` and `survey`, so use `must only panic explicitly` with that claim, as slow/importer.sh does.
+The build keeps about 35 bounds checks that the proofs show can't fail, and `stet add` lists them as unproved guards, along with the loop in `survey`. A program that writes to a block proves the package's invariant again, which adds about a minute to its first `stet prove`. It can then say `claim never panics` of its own calls. `must not panic` rejects calls of `allocate`, `release`, `bytes` and `survey`, so use `must only panic explicitly` with that claim, as slow/importer.sh does.
 
 ## What's only tested
 - The machine code of `allocate`, `release`, `is_live` and `bytes` has no loop and no call, and at most 500 instructions each. test/straight_line.sh reads it, for the machine that the test runs on.
