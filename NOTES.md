@@ -5,23 +5,28 @@ None.
 
 ## Rules that must always hold
 1. No two live blocks overlap, and each is inside the arena and as large as I asked.
-2. What I put in a block stays there until I release it.
-3. No allocation or release takes more steps than the published ceiling, even one that's refused.
-4. A request that's refused leaves the arena exactly as it was.
-5. I'm never refused a size of 0 or more while a free block is 1/32 larger than the one that I need.
+2. What I put in a block stays there until I release it, or cut it off by shrinking the block. Changing a block's size keeps its contents up to the smaller size, even if it moves, and never changes another live block.
+3. No allocation, release, resize or reallocation takes more steps than its published ceiling, even one that's refused.
+4. A request that's refused leaves the arena exactly as it was. After a refused resize or reallocation, my block is live and intact.
+5. `allocate` and `reallocate` never refuse me a size of 0 or more while a free block is 1/32 larger than the one that I need.
 6. Once I've released everything, the arena is one free block again.
-7. Releasing an offset that isn't a live block's is refused, and harms nothing.
+7. Releasing, resizing or reallocating an offset that isn't a live block's is refused with `NotLive`, whatever the size, and harms nothing.
 8. Once I have an arena, no number that I pass to one of its calls stops my program. `new` only stops it for a bad capacity, or if memory runs out.
 9. A negative size is always refused, and leaves the arena exactly as it was.
-10. The steps that a call reports include every word of bookkeeping that it read or wrote.
+10. The steps that a call reports include every word of bookkeeping that it read or wrote. Copying a block's contents costs none.
+11. `resize` accepts a size exactly when it's from 0 to `resize_limit`, which is the block's stretch less 8. The stretch is the block, with its header and padding, plus any free block straight after it. So a shrink is always accepted.
+12. `resize` never moves or copies contents. `reallocate` only moves a block that `resize` would refuse, to where `allocate` would put it with the old block still live, and then releases the old offset.
 
 ## Other rules
 - No list is ever walked. So within rule 5, a request may be refused while a block that only just fits is free, even because of a release: 1,032 bytes fit a lone free block of 1,040, and are refused once one of 1,024 has been released too.
-- A block is named by its offset alone, and there are no handles. A stale offset, or another arena's, releases whichever live block has that offset now.
+- A block is named by its offset alone, and there are no handles. A stale offset, or another arena's, releases or resizes whichever live block has that offset now.
 - A request for 0 bytes gets a block of its own, with no bytes.
-- A new block's bytes aren't cleared, and may hold what an earlier block did.
+- A new block's bytes aren't cleared, and nor are those that a block gains. They may hold what an earlier block did.
 - A block isn't split if less than 16 bytes would be left, so it can have 8 more bytes of padding.
+- A resized block takes what a new block of that size would, and the rest of its stretch becomes one free block at once, or padding if it's under 16 bytes. A block that's resized to 0 stays live.
+- A block never grows backward. So `reallocate` can be refused even though the block and the free one before it would be large enough together.
 - An arena can't be copied. All of its memory is written when it's made, so that no later call is the first to touch a page.
-- The flight's "requests" are its allocations, refusals and releases together. Its "wasted" space is the furthest byte that any block reached, less the most bytes that were in use at once. It surveys the arena four times a simulated second.
+- The flight's "requests" are its allocations, refusals, releases, resizes and reallocations together. Its "wasted" space is the furthest byte that any block reached, less the most bytes that were in use at once. It surveys the arena four times a simulated second.
+- With `--resize`, a camera frame is in use at its full 160,000 bytes until it's trimmed, and a block that moves counts once, at its new size. The row "refused" is only for allocations. A map block whose doubling is refused isn't tried again, and one that's short of halfway when the flight ends is released as it is.
 - In the flight, a task that's refused a block does without it, and the motors stay as they were if a reading is refused.
 - The flight exits with 1 if a call passed its ceiling, a block was damaged, or the arena didn't end as one free block. Refusals alone don't fail it. A bad option exits with 2.
