@@ -189,6 +189,14 @@ pub inline fn Arena.release(edit self, offset: Int) -> Int fails NotLive {
   meter.steps
 }
 
+// The largest size that a block could have where it stands, which is all the room up to the next
+// live block's header or the end of the arena. Returns none if no live block has this offset.
+pub inline fn Arena.resize_limit(self, offset: Int) -> Int? {
+  var meter = Meter.new()
+  if not @check_live(offset, edit meter) { return none }
+  @blocks.stretch_of(block_at(offset), edit meter) - header_size
+}
+
 // Makes the one meter that an allocation or a release may have. With a second, a `require` could
 // read words, and `steps_taken` wouldn't see it.
 inline fn start_count() -> Meter { Meter.new() }
@@ -199,6 +207,10 @@ pub inline fn Arena.is_live(self, offset: Int) -> Bool {
   claim never panics
 
   var meter = Meter.new()
+  @check_live(offset, edit meter)
+}
+
+inline fn Arena.check_live(self, offset: Int, edit meter: Meter) -> Bool {
   header_size <= offset <= @capacity() - (min_span - header_size)
     and offset % alignment == 0
     and @live.has(offset, edit meter)

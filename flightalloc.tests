@@ -188,3 +188,22 @@ test "a refusal reports its steps" {
   expect arena.allocate(1) fails NoRoom { size: 1, steps: 4 }
   expect arena.release(16) fails NotLive { offset: 16, steps: 1 }
 }
+
+test "a block's limit reaches to the next live block, or to the end of the arena" {
+  var arena = Arena.new(4096)
+  expect arena.allocate(5).offset == 8
+  expect arena.resize_limit(8) == 4088
+  expect arena.allocate(100).offset == 24
+  expect arena.allocate(3960).offset == 136
+  expect arena.resize_limit(8) == 8
+  expect arena.resize_limit(136) == 3960
+  _ = arena.release(24)
+  expect arena.resize_limit(8) == 120
+  expect arena.resize_limit(136) == 3960
+}
+
+test "only a live block's offset has a limit" (offset: Int) {
+  var arena = Arena.new(64)
+  live = arena.allocate(24).offset
+  expect (arena.resize_limit(offset) is not none) == (offset == live)
+}

@@ -180,6 +180,19 @@ pub inline fn Blocks.give_back(edit self, used: Block, edit meter: Meter) {
   @add_free_block(block, span, edit meter)
 }
 
+// The span of a block that's in use, plus that of the free block after it, if there is one.
+pub inline fn Blocks.stretch_of(self, block: Block, edit meter: Meter) -> Span {
+  span = span_in(@tag_of(block, edit meter))
+  span + @free_span_after(block, span, edit meter)
+}
+
+// Returns 0 if the next block is in use, or if there's none.
+inline fn Blocks.free_span_after(self, block: Block, span: Span, edit meter: Meter) -> Span {
+  next = @block_after(block, span) else return 0
+  tag = @tag_of(next, edit meter)
+  if is_free(tag) { span_in(tag) } else { 0 }
+}
+
 // Frees all of a loose block but its first `kept` bytes.
 inline fn Blocks.split(edit self, block: Block, span: Span, kept: Span, edit meter: Meter) {
   proved require @is_sound() and @has_only_loose(block) and @span_at(block) == span

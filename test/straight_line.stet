@@ -9,6 +9,8 @@ export fn release(edit arena: Arena, offset: Int) -> Int {
   arena.release(offset) catch refusal { refusal.steps }
 }
 
+export fn resize_limit(arena: Arena, offset: Int) -> Int { arena.resize_limit(offset) else -1 }
+
 export fn is_live(arena: Arena, offset: Int) -> Bool { arena.is_live(offset) }
 
 export fn last_byte(arena: Arena, offset: Int) -> Int {

@@ -69,15 +69,23 @@ fn Pair.release_nth(edit self, n: Int) {
   if not offsets.is_empty() { @release(offsets[n % offsets.size]) }
 }
 
+// The block at this position, plus the free one straight after it, less a header.
+fn Pair.limit_at(self, at: Int) -> Int {
+  spare = if @stretches.get(at + 1) is some(next) and next.contents is none { next.span } else { 0 }
+  @stretches[at].span + spare - 8
+}
+
 fn Pair.compare(self) {
   var expected = Survey {}
-  for stretch in @stretches {
+  for at, stretch in @stretches {
     if stretch.contents is some(contents) {
       expect @arena.bytes(stretch.start + 8) == contents
+      expect @arena.resize_limit(stretch.start + 8) == @limit_at(at)
       expected.live_blocks += 1
       expected.requested_bytes += contents.size
       expected.overhead_bytes += stretch.span - contents.size
     } else {
+      expect @arena.resize_limit(stretch.start + 8) is none
       expected.free_blocks += 1
       expected.free_bytes += stretch.span
       expected.largest_free_block = max(expected.largest_free_block, stretch.span)
