@@ -20,7 +20,8 @@ demo/main.stet goes on to handle a refusal.
 | `Arena.new(capacity)` | Makes an arena of 16 to 2^32 - 8 bytes, in multiples of 8. Check a number from outside with `Capacity.of(n)`. |
 | `allocate(size)` | Returns a new block's `offset` and the `steps` taken, or fails with `NoRoom`. The size can be any Int, and a negative one is always refused. |
 | `release(offset)` | Gives a block back and returns the steps taken, or fails with `NotLive`. |
-| `resize_limit(offset)` | Returns the largest size that a live block could have where it stands, or none if the offset isn't live. |
+| `resize(offset, size)` | Changes a live block's size where it stands and returns the steps taken, or fails with `NotLive` or `NoRoom`. |
+| `resize_limit(offset)` | Returns the largest size that `resize` would accept now, or none if the offset isn't live. |
 | `bytes(offset)` | Lends a live block's bytes, exactly as many as were asked for, to read or edit. |
 | `is_live(offset)` | Says whether a live block has that offset. |
 | `capacity()` | Returns the arena's size. |

@@ -19,6 +19,7 @@ import ./heap/size_class { alignment }
 // the table lookup that stands in for it.
 pub const allocate_ceiling = 31
 pub const release_ceiling = 32
+pub const resize_ceiling = 24
 
 // An arena's size in bytes. It has room for at least one block, and its offsets fit in 32 bits.
 pub type Capacity = Int
@@ -34,7 +35,7 @@ pub unique type Arena { blocks: Blocks, live: LiveMap } where blocks.capacity() 
 // A new block's offset, which is a multiple of 8, and the steps that it took to allocate.
 pub data Allocation { offset: Int, steps: Int }
 
-// No free block was found for `size` bytes.
+// No room was found for `size` bytes.
 pub data NoRoom { size: Int, steps: Int }
 
 NoRoom is Shown {
@@ -189,16 +190,36 @@ pub inline fn Arena.release(edit self, offset: Int) -> Int fails NotLive {
   meter.steps
 }
 
-// The largest size that a block could have where it stands, which is all the room up to the next
-// live block's header or the end of the arena. Returns none if no live block has this offset.
+// Changes a live block's size where it stands, and returns the steps that took. It accepts any size
+// from 0 to `resize_limit`, so a block can always shrink. The bytes that it gains aren't cleared.
+pub inline fn Arena.resize(edit self, offset: Int, size: Int) -> Int fails NotLive | NoRoom {
+  // These would reach the bookkeeping without taking a step.
+  claim never uses counted.size_of_loan
+  claim never uses Word.new
+  claim never uses WordArray.new
+  claim never uses WordList.new
+  claim never uses Memory.new
+  claim never uses Meter.new except [start_count]
+
+  var meter = start_count()
+  if not @check_live(offset, edit meter) { fail NotLive { offset, steps: meter.steps } }
+  if not @blocks.resize(block_at(offset), size, edit meter) {
+    fail NoRoom { size, steps: meter.steps }
+  }
+
+  meter.steps
+}
+
+// The largest size that `resize` would accept now, which is all the room up to the next live
+// block's header or the end of the arena. Returns none if no live block has this offset.
 pub inline fn Arena.resize_limit(self, offset: Int) -> Int? {
   var meter = Meter.new()
   if not @check_live(offset, edit meter) { return none }
   @blocks.stretch_of(block_at(offset), edit meter) - header_size
 }
 
-// Makes the one meter that an allocation or a release may have. With a second, a `require` could
-// read words, and `steps_taken` wouldn't see it.
+// Makes the one meter that a call may have. With a second, a `require` could read words, and
+// `steps_taken` wouldn't see it.
 inline fn start_count() -> Meter { Meter.new() }
 
 // Whether a block that hasn't been released has this offset.

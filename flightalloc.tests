@@ -207,3 +207,97 @@ test "only a live block's offset has a limit" (offset: Int) {
   live = arena.allocate(24).offset
   expect (arena.resize_limit(offset) is not none) == (offset == live)
 }
+
+fn allocate_all(edit arena: Arena, sizes: [Int]) -> List<Int> {
+  var offsets = List<Int>()
+  for size in sizes { offsets.push(arena.allocate(size).offset) }
+  offsets
+}
+
+fn write(edit arena: Arena, offset: Int, contents: [u8]) {
+  edit bytes = arena.bytes(offset) else panic("only a live block is written")
+  bytes.copy_from(contents)
+}
+
+// No two nearby bytes are the same, so contents that have shifted don't match.
+fn pattern(size: Size) -> List<u8> { List.filled_by(size, at => u8(at % 251)) }
+
+// The number of free blocks, and their bytes in all.
+fn free_space(arena: Arena) -> (Int, Int) {
+  survey = arena.survey()
+  (survey.free_blocks, survey.free_bytes)
+}
+
+fn expect_one_block_after_releasing(edit arena: Arena, offsets: [Int]) {
+  for offset in offsets { _ = arena.release(offset) }
+  expect arena.survey() == one_free_block(arena.capacity())
+}
+
+test "a block grows where it stands, as far as its limit" {
+  var arena = Arena.new(4096)
+  expect arena.allocate(5).offset == 8
+  write(edit arena, 8, "hover")
+  expect arena.resize_limit(8) == 4088
+  _ = arena.resize(8, 100)
+  expect arena.bytes(8) is some(bytes) and bytes.size == 100 and bytes.starts_with("hover")
+  expect arena.allocate(0).offset == 120
+  expect arena.resize_limit(8) == 104
+  _ = arena.resize(8, 104)
+  expect arena.resize(8, 105) fails NoRoom { size: 105, .. }
+  expect_one_block_after_releasing(edit arena, [8, 120])
+}
+
+test "what a shrink cuts off is free at once, unless it's under 16 bytes" {
+  var arena = Arena.new(4096)
+  expect allocate_all(edit arena, [1000, 8]) == [8, 1016]
+  _ = arena.resize(8, 992)
+  expect free_space(arena) == (1, 3072)
+  _ = arena.resize(8, 984)
+  expect free_space(arena) == (2, 3088)
+  _ = arena.resize(8, 976)
+  expect free_space(arena) == (2, 3096)
+  expect arena.allocate(16).offset == 992
+  expect_one_block_after_releasing(edit arena, [8, 992, 1016])
+}
+
+test "a block grows into a hole that an allocation wouldn't find" {
+  var arena = Arena.new(2112)
+  expect allocate_all(edit arena, [8, 1032, 0, 1016, 0]) == [8, 24, 1064, 1080, 2104]
+  _ = arena.release(24)
+  _ = arena.release(1080)
+  expect arena.allocate(1032) fails NoRoom { .. }
+  _ = arena.resize(8, 1048)
+  write(edit arena, 8, pattern(1048))
+  _ = arena.release(1064)
+  expect free_space(arena) == (1, 1040)
+  expect arena.bytes(8) == pattern(1048)
+  expect_one_block_after_releasing(edit arena, [8, 2104])
+}
+
+test "a log grows to the whole arena, and shrinks to nothing" {
+  var arena = Arena.new(65_536)
+  log = pattern(65_500)
+  expect arena.allocate(100).offset == 8
+  write(edit arena, 8, log[..100])
+  for size in 200..=65_500 by 100 {
+    _ = arena.resize(8, size)
+    edit bytes = try arena.bytes(8)
+    bytes[size - 100..].copy_from(log[size - 100..size])
+    expect bytes == log[..size]
+  }
+
+  expect arena.resize(8, 65_529) fails NoRoom { size: 65_529, .. }
+  _ = arena.resize(8, 65_528)
+  expect free_space(arena) == (0, 0)
+  expect arena.bytes(8) is some(whole) and whole.starts_with(log)
+  _ = arena.resize(8, 0)
+  expect arena.is_live(8) and arena.bytes(8)?.size == 0
+  expect free_space(arena) == (1, 65_520)
+  expect_one_block_after_releasing(edit arena, [8])
+}
+
+test "a resize can reach its ceiling" {
+  // The next block is the only one in its row, and what's left of it starts a new list.
+  var arena = Arena.new(4096)
+  expect arena.resize(arena.allocate(5).offset, 100) == resize_ceiling
+}

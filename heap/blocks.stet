@@ -180,6 +180,31 @@ pub inline fn Blocks.give_back(edit self, used: Block, edit meter: Meter) {
   @add_free_block(block, span, edit meter)
 }
 
+// Gives a block that's in use a new size, and frees the rest of its stretch. Returns false, and
+// changes nothing, if that size doesn't fit there.
+pub inline fn Blocks.resize(edit self, block: Block, size: Int, edit meter: Meter) -> Bool {
+  tag = @tag_of(block, edit meter)
+  span = span_in(tag)
+  spare = @free_span_after(block, span, edit meter)
+  stretch = span + spare
+  if size < 0 or size > stretch - header_size { return false }
+
+  needed = span_for(size)
+  flags = tag & follows_free_flag
+  if spare > 0 { @unlist(u32(Int(block) + span), spare, edit meter) }
+  if stretch - needed >= min_span {
+    rest = u32(Int(block) + needed)
+    @set_header(block, needed, flags, size, edit meter)
+    if spare == 0 { @flag_next(rest, stretch - needed, edit meter) }
+    @add_free_block(rest, stretch - needed, edit meter)
+  } else {
+    if spare > 0 { @keep_whole(u32(Int(block) + span), spare, edit meter) }
+    @set_header(block, stretch, flags, size, edit meter)
+  }
+
+  true
+}
+
 // The span of a block that's in use, plus that of the free block after it, if there is one.
 pub inline fn Blocks.stretch_of(self, block: Block, edit meter: Meter) -> Span {
   span = span_in(@tag_of(block, edit meter))
@@ -225,6 +250,13 @@ inline fn Blocks.keep_whole(edit self, block: Block, span: Span, edit meter: Met
   proof inspect(self, Int(block) + span)
   if @block_after(block, span) is some(next) {
     @set_tag(next, @tag_of(next, edit meter) & ~follows_free_flag, edit meter)
+  }
+}
+
+// Tells the block after a loose one that it's about to follow a free block.
+inline fn Blocks.flag_next(edit self, block: Block, span: Span, edit meter: Meter) {
+  if @block_after(block, span) is some(next) {
+    @set_tag(next, @tag_of(next, edit meter) | follows_free_flag, edit meter)
   }
 }
 
@@ -368,6 +400,20 @@ inline fn Blocks.add_used_block(
   @memory.store(size_at(block), u32(size), edit meter)
   @sizes = proof_only(@sizes.with_entry(block, size))
   proof only_links_matter(@lists, before.memory, @memory)
+}
+
+// Gives a block that's in use a new span and size. It takes in any loose block that's after it, and
+// what it doesn't need of the two becomes loose.
+inline fn Blocks.set_header(
+  edit self,
+  block: Block,
+  span: Span,
+  flags: u32,
+  size: Size,
+  edit meter: Meter,
+) {
+  @memory.store(tag_at(block), u32(span) | flags, edit meter)
+  @memory.store(size_at(block), u32(size), edit meter)
 }
 
 // Writes a loose block's tag and footer, and lists it. Neither of its neighbours may be free.

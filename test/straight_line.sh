@@ -1,6 +1,6 @@
 #!/bin/sh
 # Reads the machine code of the calls that a control loop makes. The claims count the accesses that
-# `allocate` and `release` make to bookkeeping, and wouldn't see a loop that makes none, or one in
+# a call makes to bookkeeping, and wouldn't see a loop that makes none, or one in `resize_limit`,
 # `is_live` or `bytes`. With no loop and no call, each instruction runs at most once.
 set -e
 
@@ -19,7 +19,7 @@ stop() {
   exit 1
 }
 
-for name in allocate release resize_limit is_live last_byte; do
+for name in allocate release resize resize_limit is_live last_byte; do
   code=$(listing $name)
   if has_loop "$code"; then stop "$name has a loop"; fi
   if has_call "$code"; then stop "$name calls other code"; fi

@@ -1,5 +1,5 @@
 // Gives each inline call a function of its own, for straight_line.sh to read.
-import flightalloc { Arena }
+import flightalloc { Arena, NoRoom, NotLive }
 
 export fn allocate(edit arena: Arena, size: Int) -> Int {
   arena.allocate(size).steps catch refusal { refusal.steps }
@@ -7,6 +7,15 @@ export fn allocate(edit arena: Arena, size: Int) -> Int {
 
 export fn release(edit arena: Arena, offset: Int) -> Int {
   arena.release(offset) catch refusal { refusal.steps }
+}
+
+export fn resize(edit arena: Arena, offset: Int, size: Int) -> Int {
+  arena.resize(offset, size) catch e {
+    match e {
+      NotLive(refusal) => refusal.steps
+      NoRoom(refusal) => refusal.steps
+    }
+  }
 }
 
 export fn resize_limit(arena: Arena, offset: Int) -> Int { arena.resize_limit(offset) else -1 }

@@ -1,6 +1,8 @@
 // Runs the arena beside a plain list of its blocks. This sees only what a user would, and shares no
 // code with the allocator.
-import flightalloc { Arena, Capacity, Survey, allocate_ceiling, release_ceiling }
+import flightalloc {
+  Arena, Capacity, NoRoom, NotLive, Survey, allocate_ceiling, release_ceiling, resize_ceiling,
+}
 import random
 
 // A stretch of the arena, header and all. It's free if it has no contents.
@@ -22,7 +24,7 @@ fn Pair.live_offsets(self) -> List<Int> {
 
 // The arena may choose any free stretch that's large enough.
 fn Pair.allocate(edit self, size: Size) {
-  needed = max(16, (size + 15) / 8 * 8)
+  needed = span_for(size)
   block = @arena.allocate(size) catch refusal {
     expect refusal.steps <= allocate_ceiling
     expect @stretches.all(other => other.contents is not none or other.span * 32 < needed * 33)
@@ -33,21 +35,33 @@ fn Pair.allocate(edit self, size: Size) {
   at = @stretches.find_where(stretch => stretch.start + 8 == block.offset)
     else panic("the block isn't at the start of a stretch")
   expect @stretches[at].contents is none and @stretches[at].span >= needed
+  @settle(at, size, [])
+}
 
+// Frees what a block of this size doesn't need of its stretch. The block should begin with `kept`,
+// and the rest of it is filled.
+fn Pair.settle(edit self, at: Int, size: Size, kept: [u8]) {
+  needed = span_for(size)
   rest = @stretches[at].span - needed
   if rest >= 16 {
     @stretches[at].span = needed
     @stretches.insert(at + 1, Stretch { start: @stretches[at].start + needed, span: rest })
   }
 
-  contents = @rng.bytes(size)
-  edit bytes = @arena.bytes(block.offset) else panic("a new block has no bytes")
-  bytes.copy_from(contents)
-  @stretches[at].contents = contents
+  added = @rng.bytes(size - kept.size)
+  edit bytes = @arena.bytes(@stretches[at].start + 8) else panic("a live block has no bytes")
+  bytes[kept.size..].copy_from(added)
+  @stretches[at].contents = concat([kept, added])
+}
+
+fn span_for(size: Size) -> Int { max(16, (size + 15) / 8 * 8) }
+
+fn Pair.find_live(self, offset: Int) -> Int? {
+  @stretches.find_where(other => other.start + 8 == offset and other.contents is not none)
 }
 
 fn Pair.release(edit self, offset: Int) {
-  found = @stretches.find_where(other => other.start + 8 == offset and other.contents is not none)
+  found = @find_live(offset)
   steps = @arena.release(offset) catch refusal {
     expect found is none and refusal.steps <= release_ceiling
     expect @arena.bytes(offset) is none
@@ -67,6 +81,53 @@ fn Pair.release(edit self, offset: Int) {
 fn Pair.release_nth(edit self, n: Int) {
   offsets = @live_offsets()
   if not offsets.is_empty() { @release(offsets[n % offsets.size]) }
+}
+
+fn Pair.resize(edit self, offset: Int, size: Int) {
+  found = @find_live(offset)
+  steps = @arena.resize(offset, size) catch e {
+    match e {
+      NotLive(refusal) => {
+        expect found is none and refusal.offset == offset and refusal.steps <= resize_ceiling
+      }
+      NoRoom(refusal) => {
+        expect found is some(at) and not 0 <= size <= @limit_at(at)
+        expect refusal.size == size and refusal.steps <= resize_ceiling
+      }
+    }
+
+    return
+  }
+
+  expect steps <= resize_ceiling
+  @resize_at(found else panic("a block that isn't live was resized"), size)
+}
+
+fn Pair.resize_at(edit self, at: Int, size: Int) {
+  expect 0 <= size <= @limit_at(at)
+  if @stretches.get(at + 1) is some(next) and next.contents is none {
+    spare = @stretches.remove(at + 1)
+    @stretches[at].span += spare.span
+  }
+
+  contents = @stretches[at].contents else panic("only a live block is resized")
+  @settle(at, size, contents.first_items(size))
+}
+
+// Returns 0, which is never live, if there are no blocks.
+fn Pair.nth_offset(self, n: Int) -> Int {
+  offsets = @live_offsets()
+  if offsets.is_empty() { 0 } else { offsets[n % offsets.size] }
+}
+
+// A size of any scale up to 2^bits, or one that's close to the block's own or to its limit.
+fn Pair.new_size(edit self, offset: Int, bits: Int) -> Int {
+  at = @find_live(offset) else return 8
+  match @rng.below(3) {
+    0 => @rng.below(2 << @rng.below(bits))
+    1 => @stretches[at].span + @rng.between(-40, 16)
+    else => @limit_at(at) + @rng.between(-32, 8)
+  }
 }
 
 // The block at this position, plus the free one straight after it, less a header.
@@ -108,7 +169,16 @@ fn Pair.expect_one_block_once_emptied(edit self) {
 
 type SmallCapacity = Int where 2 <= it <= 1024  // In units of 8 bytes.
 type LargeSize = Int where 0 <= it <= 9000
-type Step = small(u8) | large(LargeSize) | release(u8) | release_near(u8) | release_any(Int)
+
+type Step =
+  | small(u8)
+  | large(LargeSize)
+  | release(u8)
+  | release_near(u8)
+  | release_any(Int)
+  | resize(u8)
+  | resize_to(u8, Int)
+  | resize_near(u8, i8)
 
 test "any series of calls agrees with the plain list" (units: SmallCapacity, steps: List<Step>) {
   var pair = Pair.new(units * 8, 1)
@@ -119,6 +189,12 @@ test "any series of calls agrees with the plain list" (units: SmallCapacity, ste
       :release(n) => pair.release_nth(n)
       :release_near(offset) => pair.release(Int(offset) * 4)
       :release_any(offset) => pair.release(offset)
+      :resize(n) => {
+        offset = pair.nth_offset(n)
+        pair.resize(offset, pair.new_size(offset, 13))
+      }
+      :resize_to(n, size) => pair.resize(pair.nth_offset(n), size)
+      :resize_near(offset, size) => pair.resize(Int(offset) * 4, size)
     }
 
     pair.compare()
@@ -155,6 +231,25 @@ test "a long run of large blocks agrees with the plain list" (seed: Int) {
       2..=4 => pair.allocate(rng.between(40_000, 160_000))
       5..=6 => pair.allocate(155_000 + rng.below(10_000))  // These share a few classes.
       else => pair.release_nth(rng.below(1000))
+    }
+
+    pair.compare()
+  }
+
+  pair.expect_one_block_once_emptied()
+}
+
+// Sizes change in a full and fragmented arena, of small blocks or of ones like camera frames.
+test "a long run of changing sizes agrees with the plain list" (seed: Int) {
+  set_time_limit(120s)
+  (capacity, bits, calls) = each((6008, 9, 400), (1 << 19, 18, 40))
+  var pair = Pair.new(capacity, seed), rng = random.stream(seed, 1)
+  for _ in 0..calls {
+    offset = pair.nth_offset(rng.below(1000))
+    match rng.below(10) {
+      0..=2 => pair.allocate(rng.below(2 << rng.below(bits)))
+      3..=4 => pair.release(offset)
+      else => pair.resize(offset, pair.new_size(offset, bits))
     }
 
     pair.compare()
