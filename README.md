@@ -22,6 +22,7 @@ demo/main.stet goes on to handle a refusal.
 | `release(offset)` | Gives a block back and returns the steps taken, or fails with `NotLive`. |
 | `resize(offset, size)` | Changes a live block's size where it stands and returns the steps taken, or fails with `NotLive` or `NoRoom`. |
 | `resize_limit(offset)` | Returns the largest size that `resize` would accept now, or none if the offset isn't live. |
+| `reallocate(offset, size)` | Resizes a block if it can, and otherwise moves it. Returns its `offset`, the `steps` taken and the bytes `copied`, or fails with `NotLive` or `NoRoom`. |
 | `bytes(offset)` | Lends a live block's bytes, exactly as many as were asked for, to read or edit. |
 | `is_live(offset)` | Says whether a live block has that offset. |
 | `capacity()` | Returns the arena's size. |

@@ -20,6 +20,7 @@ import ./heap/size_class { alignment }
 pub const allocate_ceiling = 31
 pub const release_ceiling = 32
 pub const resize_ceiling = 24
+pub const reallocate_ceiling = 67
 
 // An arena's size in bytes. It has room for at least one block, and its offsets fit in 32 bits.
 pub type Capacity = Int
@@ -34,6 +35,10 @@ pub unique type Arena { blocks: Blocks, live: LiveMap } where blocks.capacity() 
 
 // A new block's offset, which is a multiple of 8, and the steps that it took to allocate.
 pub data Allocation { offset: Int, steps: Int }
+
+// Where a block is after `reallocate`, the steps that took, and the bytes that were copied, which
+// are its old size if it moved, and otherwise 0.
+pub data Reallocation { offset: Int, steps: Int, copied: Int }
 
 // No room was found for `size` bytes.
 pub data NoRoom { size: Int, steps: Int }
@@ -133,6 +138,7 @@ pub inline fn Arena.allocate(edit self, size: Int) -> Allocation fails NoRoom {
 
   // These would reach the bookkeeping without taking a step.
   claim never uses counted.size_of_loan
+  claim never uses Memory.copy_contents
   claim never uses Word.new
   claim never uses WordArray.new
   claim never uses WordList.new
@@ -178,6 +184,7 @@ pub inline fn Arena.release(edit self, offset: Int) -> Int fails NotLive {
 
   // These would reach the bookkeeping without taking a step.
   claim never uses counted.size_of_loan
+  claim never uses Memory.copy_contents
   claim never uses Word.new
   claim never uses WordArray.new
   claim never uses WordList.new
@@ -195,6 +202,7 @@ pub inline fn Arena.release(edit self, offset: Int) -> Int fails NotLive {
 pub inline fn Arena.resize(edit self, offset: Int, size: Int) -> Int fails NotLive | NoRoom {
   // These would reach the bookkeeping without taking a step.
   claim never uses counted.size_of_loan
+  claim never uses Memory.copy_contents
   claim never uses Word.new
   claim never uses WordArray.new
   claim never uses WordList.new
@@ -218,8 +226,33 @@ pub inline fn Arena.resize_limit(self, offset: Int) -> Int? {
   @blocks.stretch_of(block_at(offset), edit meter) - header_size
 }
 
-// Makes the one meter that a call may have. With a second, a `require` could read words, and
-// `steps_taken` wouldn't see it.
+// Resizes a live block if it can, and otherwise moves it to a new block and releases the old one.
+// A move takes time in proportion to the bytes that it copies, which the steps don't count.
+pub fn Arena.reallocate(edit self, offset: Int, size: Int) -> Reallocation fails NotLive | NoRoom {
+  // These would reach the bookkeeping without taking a step.
+  claim never uses counted.size_of_loan
+  claim never uses Memory.copy_contents except [Blocks.copy_contents]
+  claim never uses Word.new
+  claim never uses WordArray.new
+  claim never uses WordList.new
+  claim never uses Memory.new
+  claim never uses Meter.new except [start_count]
+
+  steps = @resize(offset, size) catch NoRoom(refusal) { return @move(offset, size, refusal.steps) }
+  Reallocation { offset, steps, copied: 0 }
+}
+
+// Moves a live block to a larger one. `spent` is the steps that the call has taken so far.
+inline fn Arena.move(edit self, offset: Int, size: Int, spent: Int) -> Reallocation {
+  target = @allocate(size) catch refusal { fail NoRoom { size, steps: spent + refusal.steps } }
+  var meter = start_count()
+  copied = @blocks.copy_contents(block_at(offset), block_at(target.offset), edit meter)
+  steps = spent + target.steps + meter.steps + @release(offset)
+  Reallocation { offset: target.offset, steps, copied }
+}
+
+// Only this file may make a meter for a call that reports its steps. With one of its own, a
+// `require` could read words, and `steps_taken` wouldn't see it.
 inline fn start_count() -> Meter { Meter.new() }
 
 // Whether a block that hasn't been released has this offset.

@@ -301,3 +301,74 @@ test "a resize can reach its ceiling" {
   var arena = Arena.new(4096)
   expect arena.resize(arena.allocate(5).offset, 100) == resize_ceiling
 }
+
+test "a block moves only if it can't be resized where it stands" {
+  var arena = Arena.new(256)
+  expect allocate_all(edit arena, [5, 8]) == [8, 24]
+  write(edit arena, 8, "hover")
+  expect arena.resize(8, 40) fails NoRoom { .. }
+  expect arena.reallocate(8, 40) is Reallocation { offset: 40, copied: 5, .. }
+  expect arena.bytes(40) is some(bytes) and bytes.size == 40 and bytes.starts_with("hover")
+  expect not arena.is_live(8)
+  expect arena.reallocate(40, 200) is Reallocation { offset: 40, copied: 0, .. }
+  expect arena.reallocate(40, 3) is Reallocation { offset: 40, copied: 0, .. }
+  expect arena.bytes(40) == "hov"
+  expect_one_block_after_releasing(edit arena, [24, 40])
+}
+
+test "a block doesn't grow backward, and still merges that way once it has shrunk" {
+  var arena = Arena.new(96)
+  expect allocate_all(edit arena, [24, 24, 24]) == [8, 40, 72]
+  write(edit arena, 40, pattern(24))
+  _ = arena.release(8)
+  expect arena.reallocate(40, 25) fails NoRoom { size: 25, .. }
+  expect arena.bytes(40) == pattern(24)
+  _ = arena.resize(40, 8)
+  expect free_space(arena) == (2, 48) and arena.survey().largest_free_block == 32
+  _ = arena.release(40)
+  expect free_space(arena) == (1, 64)
+  expect_one_block_after_releasing(edit arena, [72])
+}
+
+test "a block can move into the free block just before it, with or without some left over" {
+  var arena = Arena.new(96)
+  size = each(9, 24, 32, 40)
+  expect allocate_all(edit arena, [40, 5, 24]) == [8, 56, 72]
+  write(edit arena, 56, "hover")
+  _ = arena.release(8)
+  expect arena.reallocate(56, size) is Reallocation { offset: 8, copied: 5, .. }
+  expect arena.bytes(8) is some(bytes) and bytes.size == size and bytes.starts_with("hover")
+  expect arena.survey().free_blocks == 1 and arena.resize_limit(8) == 56
+  expect_one_block_after_releasing(edit arena, [8, 72])
+}
+
+test "a new size that could never fit is refused as it was given" {
+  var arena = Arena.new(64)
+  expect arena.allocate(8).offset == 8
+  write(edit arena, 8, pattern(8))
+  bad = each(-1, 57, 4_294_967_304, Int.min_value(), Int.max_value())
+  expect arena.resize(8, bad) fails NoRoom { size: bad, steps: 3 }
+  expect arena.reallocate(8, bad) fails NoRoom { size: bad, steps: 3 }
+  expect arena.bytes(8) == pattern(8)
+  expect_one_block_after_releasing(edit arena, [8])
+}
+
+test "an offset that isn't live can't change size, whatever the size" {
+  var arena = Arena.new(64)
+  expect arena.allocate(8).offset == 8
+  bad = each(-8, 0, 12, 16, 24, 4_294_967_304, Int.min_value(), Int.max_value())
+  size = each(8, -1)
+  expect arena.resize(bad, size) fails NotLive { offset: bad, .. }
+  expect arena.reallocate(bad, size) fails NotLive { offset: bad, .. }
+  expect arena.resize_limit(bad) is none
+  expect_one_block_after_releasing(edit arena, [8])
+}
+
+test "a reallocation can reach its ceiling" {
+  // Its allocation passes over a hole, as above. Both of the block's neighbours are free, and each
+  // is the only block in its row.
+  var arena = Arena.new(1 << 16)
+  offsets = allocate_all(edit arena, [1016, 1, 100, 100, 300, 1])
+  for index in [0, 2, 4] { _ = arena.release(offsets[index]) }
+  expect arena.reallocate(offsets[3], 1024).steps == reallocate_ceiling
+}

@@ -218,6 +218,13 @@ inline fn Blocks.free_span_after(self, block: Block, span: Span, edit meter: Met
   if is_free(tag) { span_in(tag) } else { 0 }
 }
 
+// Copies all of one used block's contents to the start of another, and returns their size.
+pub inline fn Blocks.copy_contents(edit self, from: Block, to: Block, edit meter: Meter) -> u32 {
+  size = @size_of(from, edit meter)
+  @memory.copy_contents(offset_of(from), offset_of(to), size)
+  size
+}
+
 // Frees all of a loose block but its first `kept` bytes.
 inline fn Blocks.split(edit self, block: Block, span: Span, kept: Span, edit meter: Meter) {
   proved require @is_sound() and @has_only_loose(block) and @span_at(block) == span

@@ -167,6 +167,11 @@ pub inline fn Memory.contents(self, at: Int, size: u32) -> edit [u8] {
 // A claim can't name `contents`, which returns a place. So one that rules it out names this.
 inline fn size_of_loan(size: u32) -> u32 { size }
 
+// Copies one block's contents to another. That costs no steps either.
+pub inline fn Memory.copy_contents(edit self, from: Int, to: Int, size: u32) {
+  @bytes.copy_items(from, to, size)
+}
+
 // These differ at most in the bytes from `start` up to `end`.
 pub spec fn Memory.differs_within(self, other: Memory, start: Int, end: Int) -> Bool {
   @size() == other.size()

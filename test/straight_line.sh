@@ -27,6 +27,15 @@ for name in allocate release resize resize_limit is_live last_byte; do
   test "$(instructions "$code")" -le $most_instructions
 done
 
+# This one isn't inline. It holds a resize, an allocation and a release, and one call, to copy.
+code=$(listing Arena.reallocate)
+if has_loop "$code"; then stop "reallocate has a loop"; fi
+calls=$(echo "$code" | grep '^ *\(L[0-9]*: \)\?call ')
+test "$(echo "$calls" | wc -l)" -eq 1 || stop "reallocate makes several calls"
+echo "$calls" | grep -q move_bytes || stop "reallocate calls something other than a copy"
+echo "reallocate has $(instructions "$code") instructions"
+test "$(instructions "$code")" -le $((3 * most_instructions))
+
 # If the listing's format changes, these fail, so that the checks above can't pass for that reason.
 has_loop "$(listing loops)" || stop "a loop wasn't noticed"
 has_call "$(listing clears)" || stop "a call wasn't noticed"

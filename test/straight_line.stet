@@ -20,6 +20,15 @@ export fn resize(edit arena: Arena, offset: Int, size: Int) -> Int {
 
 export fn resize_limit(arena: Arena, offset: Int) -> Int { arena.resize_limit(offset) else -1 }
 
+export fn reallocate(edit arena: Arena, offset: Int, size: Int) -> Int {
+  arena.reallocate(offset, size).steps catch e {
+    match e {
+      NotLive(refusal) => refusal.steps
+      NoRoom(refusal) => refusal.steps
+    }
+  }
+}
+
 export fn is_live(arena: Arena, offset: Int) -> Bool { arena.is_live(offset) }
 
 export fn last_byte(arena: Arena, offset: Int) -> Int {

@@ -60,6 +60,15 @@ rejects unknown-member '@words.reverse()'
 rejects not-comparable 'if @words == @words { return false }'
 rejects other-route 'self = LiveMap.new(0)'
 
+# Only a move may copy bytes for free, and the calls that change a size are held to the same rules.
+file=heap/blocks.stet before='flags = tag & follows_free_flag'
+rejects other-route '@memory.copy_contents(0, 8, 4)'
+rejects other-route '_ = @copy_contents(block, block, edit meter)'
+rejects other-route 'if @memory.contents(0, 4) == "free" { return false }'
+before='size = @size_of(from, edit meter)'
+rejects other-route 'if @memory.contents(0, 4) == "free" { return 0 }'
+rejects other-route 'var second = Meter.new()' '_ = @tag_of(from, edit second)'
+
 # A `require` may run, but a claim can't count the calls that it makes.
 file=heap/live_map.stet before='require offset < @limit(), offset % alignment == 0'
 helper='fn LiveMap.first(self, take meter: Meter) -> u32 { @words.get(0, edit meter) }'

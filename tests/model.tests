@@ -1,7 +1,8 @@
 // Runs the arena beside a plain list of its blocks. This sees only what a user would, and shares no
 // code with the allocator.
 import flightalloc {
-  Arena, Capacity, NoRoom, NotLive, Survey, allocate_ceiling, release_ceiling, resize_ceiling,
+  Arena, Capacity, NoRoom, NotLive, Survey, allocate_ceiling, reallocate_ceiling, release_ceiling,
+  resize_ceiling,
 }
 import random
 
@@ -22,20 +23,28 @@ fn Pair.live_offsets(self) -> List<Int> {
   @stretches.filter(stretch => stretch.contents is not none).map(stretch => stretch.start + 8)
 }
 
-// The arena may choose any free stretch that's large enough.
 fn Pair.allocate(edit self, size: Size) {
-  needed = span_for(size)
   block = @arena.allocate(size) catch refusal {
     expect refusal.steps <= allocate_ceiling
-    expect @stretches.all(other => other.contents is not none or other.span * 32 < needed * 33)
+    expect @may_refuse(size)
     return
   }
 
   expect block.steps <= allocate_ceiling and block.offset % 8 == 0
-  at = @stretches.find_where(stretch => stretch.start + 8 == block.offset)
+  @place(block.offset, size, [])
+}
+
+fn Pair.may_refuse(self, size: Int) -> Bool {
+  not 0 <= size <= @arena.capacity()
+    or @stretches.all(other => other.contents is not none or other.span * 32 < span_for(size) * 33)
+}
+
+// The arena may choose any free stretch that's large enough.
+fn Pair.place(edit self, offset: Int, size: Size, kept: [u8]) {
+  at = @stretches.find_where(stretch => stretch.start + 8 == offset)
     else panic("the block isn't at the start of a stretch")
-  expect @stretches[at].contents is none and @stretches[at].span >= needed
-  @settle(at, size, [])
+  expect @stretches[at].contents is none and @stretches[at].span >= span_for(size)
+  @settle(at, size, kept)
 }
 
 // Frees what a block of this size doesn't need of its stretch. The block should begin with `kept`,
@@ -69,7 +78,11 @@ fn Pair.release(edit self, offset: Int) {
   }
 
   expect steps <= release_ceiling
-  @stretches[found else panic("a block that isn't live was released")].contents = none
+  @free(offset)
+}
+
+fn Pair.free(edit self, offset: Int) {
+  @stretches[@find_live(offset) else panic("a block that isn't live was released")].contents = none
   for at in reverse 1..@stretches.size {
     if @stretches[at - 1].contents is none and @stretches[at].contents is none {
       merged = @stretches.remove(at)
@@ -112,6 +125,35 @@ fn Pair.resize_at(edit self, at: Int, size: Int) {
 
   contents = @stretches[at].contents else panic("only a live block is resized")
   @settle(at, size, contents.first_items(size))
+}
+
+fn Pair.reallocate(edit self, offset: Int, size: Int) {
+  found = @find_live(offset)
+  block = @arena.reallocate(offset, size) catch e {
+    match e {
+      NotLive(refusal) => {
+        expect found is none and refusal.offset == offset and refusal.steps <= reallocate_ceiling
+      }
+      NoRoom(refusal) => {
+        expect found is some(at) and not 0 <= size <= @limit_at(at) and @may_refuse(size)
+        expect refusal.size == size and refusal.steps <= reallocate_ceiling
+      }
+    }
+
+    return
+  }
+
+  expect block.steps <= reallocate_ceiling
+  at = found else panic("a block that isn't live was reallocated")
+  if size <= @limit_at(at) {
+    expect block.offset == offset and block.copied == 0
+    @resize_at(at, size)
+  } else {
+    contents = @stretches[at].contents else panic("a live block has contents")
+    expect block.copied == contents.size and not @arena.is_live(offset)
+    @place(block.offset, size, contents)
+    @free(offset)
+  }
 }
 
 // Returns 0, which is never live, if there are no blocks.
@@ -179,6 +221,9 @@ type Step =
   | resize(u8)
   | resize_to(u8, Int)
   | resize_near(u8, i8)
+  | reallocate(u8)
+  | reallocate_to(u8, Int)
+  | reallocate_near(u8, i8)
 
 test "any series of calls agrees with the plain list" (units: SmallCapacity, steps: List<Step>) {
   var pair = Pair.new(units * 8, 1)
@@ -195,6 +240,12 @@ test "any series of calls agrees with the plain list" (units: SmallCapacity, ste
       }
       :resize_to(n, size) => pair.resize(pair.nth_offset(n), size)
       :resize_near(offset, size) => pair.resize(Int(offset) * 4, size)
+      :reallocate(n) => {
+        offset = pair.nth_offset(n)
+        pair.reallocate(offset, pair.new_size(offset, 13))
+      }
+      :reallocate_to(n, size) => pair.reallocate(pair.nth_offset(n), size)
+      :reallocate_near(offset, size) => pair.reallocate(Int(offset) * 4, size)
     }
 
     pair.compare()
@@ -249,7 +300,8 @@ test "a long run of changing sizes agrees with the plain list" (seed: Int) {
     match rng.below(10) {
       0..=2 => pair.allocate(rng.below(2 << rng.below(bits)))
       3..=4 => pair.release(offset)
-      else => pair.resize(offset, pair.new_size(offset, bits))
+      5..=7 => pair.resize(offset, pair.new_size(offset, bits))
+      else => pair.reallocate(offset, pair.new_size(offset, bits))
     }
 
     pair.compare()
