@@ -41,4 +41,31 @@ fn main() {
   }
 
   check(arena.survey() == empty, "the blocks merge into one")
+  change_sizes(edit arena)
+  check(arena.survey() == empty, "blocks that changed size merge into one")
+}
+
+fn change_sizes(edit arena: Arena) {
+  first = arena.allocate(0).offset
+  check(arena.resize_limit(first) == capacity - 8, "a lone block's limit is the whole arena")
+  _ = arena.resize(first, capacity - 8)
+  check(arena.survey().free_blocks == 0, "a block can grow to the whole arena")
+  _ = arena.resize(first, capacity - 24)
+  last = arena.allocate(8).offset
+  check(last == capacity - 8, "a shrink frees the arena's last 16 bytes")
+  _ = arena.resize(last, 0)
+  _ = arena.release(last)
+
+  // This is the largest block that can move, since the new one has to be larger.
+  size = (1 << 31) - 24
+  _ = arena.resize(first, size)
+  fence = arena.allocate(0).offset
+  edit before = arena.bytes(first) else panic("a resized block is live")
+  for at in 0..size by 4 { before.store_le32(at, u32(at)) }
+  moved = arena.reallocate(first, size + 8)
+  check(moved.offset == fence + 16 and moved.copied == size, "half of the arena moves")
+  after = arena.bytes(moved.offset) else panic("a moved block is live")
+  for at in 0..size by 4 { check(after.load_le32(at) == at, "a move keeps every word") }
+  _ = arena.release(fence)
+  _ = arena.release(moved.offset)
 }

@@ -1,5 +1,5 @@
-// The allocator as it was before it was tuned, with no fast paths. It shares no code with the real
-// one, which has to give the same offsets and count the same steps.
+// The allocator as it would be if it weren't tuned, with no fast paths. It shares no code with the
+// real one, which has to give the same offsets and count the same steps.
 //
 // A block is named by its offset, and 0 stands for none. Its tag is at -8, its size or its next
 // link at -4, and its previous link at 0. A free block repeats its span in its last word.
@@ -79,6 +79,49 @@ pub fn PlainArena.release(edit self, offset: Int) -> Answer {
 
   @add_free_block(block, span)
   @answer(offset)
+}
+
+pub fn PlainArena.resize(edit self, offset: Int, size: Int) -> Answer {
+  @steps = 0
+  if not @is_live(offset) { return @answer(none) }
+  tag = @get(:arena(offset - 8))
+  next = offset + tag.round_down(8)
+  next_tag = if next < @capacity { @get(:arena(next - 8)) } else { 0 }
+  next_is_free = (next_tag & free_flag) != 0
+  end = if next_is_free { next + next_tag.round_down(8) } else { next }
+  if size < 0 or size > end - offset - 8 { return @answer(none) }
+
+  if next_is_free { @unlist(next, end - next) }
+  var span = max(16, (8 + size).round_up(8))
+  if end - offset - span >= 16 {
+    @add_free_block(offset + span, end - offset - span)
+    if not next_is_free and end < @capacity { @set_bits(:arena(end - 8), follows_free_flag) }
+  } else {
+    span = end - offset
+    if next_is_free and end < @capacity { _ = @clear_bits(:arena(end - 8), follows_free_flag) }
+  }
+
+  @set(:arena(offset - 8), span | (tag & follows_free_flag))
+  @set(:arena(offset - 4), size)
+  @answer(offset)
+}
+
+pub fn PlainArena.reallocate(edit self, offset: Int, size: Int) -> Answer {
+  was_live = @is_live(offset)
+  resized = @resize(offset, size)
+  if resized.offset is not none or not was_live { return resized }
+  moved = @allocate(size)
+  if moved.offset is none {
+    return Answer { offset: none, steps: resized.steps + moved.steps }
+  }
+
+  // One more step reads the size that's to be copied.
+  Answer { offset: moved.offset, steps: resized.steps + moved.steps + 1 + @release(offset).steps }
+}
+
+fn PlainArena.is_live(edit self, offset: Int) -> Bool {
+  if offset < 8 or offset % 8 != 0 or offset >= @capacity { return false }
+  (@get(:live_bits(offset / 256)) & (1 << (offset / 8 % 32))) != 0
 }
 
 fn PlainArena.answer(self, offset: Int?) -> Answer { Answer { offset, steps: @steps } }

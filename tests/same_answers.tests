@@ -1,6 +1,6 @@
 // Makes the same calls on the arena and on its plain version, and expects the same offsets, the
 // same refusals and the same steps.
-import flightalloc { Arena, Capacity }
+import flightalloc { Arena, Capacity, NoRoom, NotLive }
 import random
 import ./plain_arena { Answer, PlainArena }
 
@@ -39,6 +39,42 @@ fn Twins.release_nth(edit self, n: Int) {
   if not @live.is_empty() { @release(@live[n % @live.size]) }
 }
 
+fn Twins.resize(edit self, offset: Int, size: Int) {
+  expected = @plain.resize(offset, size)
+  steps = @arena.resize(offset, size) catch e {
+    taken = match e {
+      NotLive(refusal) => refusal.steps
+      NoRoom(refusal) => refusal.steps
+    }
+
+    expect Answer { offset: none, steps: taken } == expected
+    return
+  }
+
+  expect Answer { offset, steps } == expected
+}
+
+fn Twins.reallocate(edit self, offset: Int, size: Int) {
+  expected = @plain.reallocate(offset, size)
+  block = @arena.reallocate(offset, size) catch e {
+    steps = match e {
+      NotLive(refusal) => refusal.steps
+      NoRoom(refusal) => refusal.steps
+    }
+
+    expect Answer { offset: none, steps } == expected
+    return
+  }
+
+  expect Answer { offset: block.offset, steps: block.steps } == expected
+  @live[@live.find(offset) else panic("a reallocated block was live")] = block.offset
+}
+
+// Returns 0, which is never live, if there are no blocks.
+fn Twins.nth_offset(self, n: Int) -> Int {
+  if @live.is_empty() { 0 } else { @live[n % @live.size] }
+}
+
 type SmallCapacity = Int where 2 <= it <= 1024  // In units of 8 bytes.
 type LargeSize = Int where 0 <= it <= 9000
 type Call = small(u8) | large(LargeSize) | any_size(Int) | release(u8) | release_any(Int)
@@ -64,6 +100,25 @@ test "a long run in a full arena gets the plain answers" (seed: Int) {
       4 => _ = twins.allocate(480 + rng.below(64))  // Here classes start to have several spans.
       5..=8 => twins.release_nth(rng.below(1000))
       else => twins.release(rng.below(3100) * 8)
+    }
+  }
+}
+
+test "a long run of changing sizes gets the plain answers" (seed: Int) {
+  var twins = Twins.new(24_008), rng = random.new(seed)
+  for _ in 0..1000 {
+    size = rng.below(2 << rng.below(13)) - 1
+    offset = if rng.below(10) == 0 {
+      rng.below(6100) * 4
+    } else {
+      twins.nth_offset(rng.below(1000))
+    }
+
+    match rng.below(10) {
+      0..=2 => _ = twins.allocate(size)
+      3..=4 => twins.release(offset)
+      5..=7 => twins.resize(offset, size)
+      else => twins.reallocate(offset, size)
     }
   }
 }
