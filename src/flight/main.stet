@@ -1,5 +1,5 @@
 import cli
-import flightalloc { Capacity, allocate_ceiling, release_ceiling }
+import flightalloc { Capacity, allocate_ceiling, release_ceiling, resize_ceiling }
 import ./mission { Outcome }
 import ./quadcopter { ticks_per_second }
 import ./recorder { Costs }
@@ -9,6 +9,7 @@ data Options {
   seconds: Seconds = 1200,      // how long the flight lasts
   arena: Capacity = 4_194_304,  // the arena's size in bytes
   seed: Int = 1,                // chooses the gusts and the requests
+  resize: Bool,                 // trims camera frames
 }
 
 Options is cli.Cli
@@ -19,7 +20,8 @@ type Seconds = Int
 
 fn main() -> u8 {
   options = cli.read<Options>("flight") catch e { return cli.report(e) }
-  outcome = mission.fly(options.seconds * ticks_per_second, options.arena, options.seed)
+  outcome =
+    mission.fly(options.seconds * ticks_per_second, options.arena, options.seed, options.resize)
   print_costs(options, outcome)
   print_space(outcome)
 
@@ -34,6 +36,7 @@ fn kept_its_promises(outcome: Outcome) -> Bool {
   record = outcome.record
   max(record.allocations.worst, record.refusals.worst) <= allocate_ceiling
     and record.releases.worst <= release_ceiling
+    and record.resizes.worst <= resize_ceiling
     and outcome.damaged_blocks == 0
     and outcome.at_end.live_blocks == 0
     and outcome.at_end.free_blocks == 1
@@ -41,7 +44,8 @@ fn kept_its_promises(outcome: Outcome) -> Bool {
 
 fn print_costs(options: Options, outcome: Outcome) {
   record = outcome.record
-  requests = record.allocations.calls + record.refusals.calls + record.releases.calls
+  requests =
+    record.allocations.calls + record.refusals.calls + record.releases.calls + record.resizes.calls
   Console.print(
     "Flew for {options.seconds} s, at most {outcome.furthest_off_route.to_fixed(1)} m off its route."
   )
@@ -52,6 +56,9 @@ fn print_costs(options: Options, outcome: Outcome) {
   Console.print(cost_row("allocated", record.allocations, allocate_ceiling))
   Console.print(cost_row("refused", record.refusals, allocate_ceiling))
   Console.print(cost_row("released", record.releases, release_ceiling))
+  if options.resize {
+    Console.print(cost_row("resized", record.resizes, resize_ceiling))
+  }
 }
 
 fn cost_row(name: Str, costs: Costs, ceiling: Int) -> Text {

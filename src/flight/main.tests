@@ -1,12 +1,13 @@
 test "a broken promise fails the flight" {
   var outcome = mission.fly(100, 4096, 1)
   expect kept_its_promises(outcome)
-  match each(0..6) {
+  match each(0..7) {
     0 => outcome.record.allocations.worst = allocate_ceiling + 1
     1 => outcome.record.refusals.worst = allocate_ceiling + 1
     2 => outcome.record.releases.worst = release_ceiling + 1
     3 => outcome.damaged_blocks = 1
     4 => outcome.at_end.live_blocks = 1
+    5 => outcome.record.resizes.worst = resize_ceiling + 1
     else => outcome.at_end.free_blocks = 2
   }
 

@@ -19,6 +19,9 @@ table Task | period: Int | height: F64 | blocks: Int | sizes: (Int, Int) | lives
   camera   | 33          | 20.0        | 1           | (40_000, 160_000) | (50, 200)
 }
 
+// With `--resize`, a camera frame is taken at this size, and trimmed once it's filled.
+const raw_frame_size = 160_000
+
 // A block's contents are copied from this much noise, which is more than any block's size.
 const noise_size = 1 << 18
 
@@ -33,6 +36,8 @@ pub data Outcome {
 }
 
 type Mission {
+  // Whether tasks change the sizes of their blocks.
+  resizes: Bool,
   recorder: Recorder,
   quadcopter: Quadcopter,
   rng: random.Rng,
@@ -46,10 +51,11 @@ type Mission {
   damaged_blocks: Int = 0,
 }
 
-fn Mission.new(capacity: Capacity, seed: Int) -> Mission {
+fn Mission.new(capacity: Capacity, seed: Int, resizes: Bool = false) -> Mission {
   var rng = random.new(seed)
   noise = rng.bytes(noise_size)
   Mission {
+    resizes,
     recorder: Recorder.new(capacity),
     quadcopter: Quadcopter.new(),
     rng,
@@ -58,8 +64,8 @@ fn Mission.new(capacity: Capacity, seed: Int) -> Mission {
   }
 }
 
-pub fn fly(ticks: Int, capacity: Capacity, seed: Int) -> Outcome {
-  var mission = Mission.new(capacity, seed), leg = Leg.first(), furthest_off_route = 0.0
+pub fn fly(ticks: Int, capacity: Capacity, seed: Int, resizes: Bool = false) -> Outcome {
+  var mission = Mission.new(capacity, seed, resizes), leg = Leg.first(), furthest_off_route = 0.0
   for tick in 0..ticks {
     mission.run_tick(tick, leg)
     if tick % ticks_between_surveys == 0 { mission.recorder.take_survey() }
@@ -102,11 +108,14 @@ fn Mission.release_reading(edit self) {
 // A task that's refused a block does without it.
 fn Mission.run(edit self, task: Task, tick: Int) {
   if tick % task.period != 0 or @quadcopter.height() < task.height { return }
+  trims = @resizes and task is :camera
   for _ in 0..task.blocks {
     size = @rng.between(task.sizes.0, task.sizes.1)
-    start = @rng.below(noise_size - size)
+    taken = if trims { raw_frame_size } else { size }
+    start = @rng.below(noise_size - taken)
     due = tick + @rng.between(task.lives.0, task.lives.1)
-    offset = @recorder.store(@noise[start..start + size]) else continue
+    offset = @recorder.store(@noise[start..start + taken]) else continue
+    if trims { @recorder.trim(offset, size) }
     @calendar.push(due, Held { offset: u32(offset), start: u32(start), size: u32(size) })
   }
 }

@@ -3,6 +3,7 @@ import ./recorder { damage }
 test "the calendar and the noise are large enough for every task" {
   expect Task.all.all(task => 1 <= task.lives.0 and task.lives.1 < calendar_size)
   expect Task.all.all(task => task.sizes.1 < noise_size)
+  expect Task.camera.sizes.1 <= raw_frame_size < noise_size
 }
 
 test "a flight gives everything back unharmed, however short of room it is" {
@@ -53,4 +54,29 @@ test "damage to any live block is noticed once" (before: Ticks, after: Ticks, n:
 
   mission.release_everything()
   expect mission.damaged_blocks == 1
+}
+
+// A mission that's high enough for every task to run, and holds no blocks.
+fn aloft(capacity: Capacity) -> Mission {
+  var mission = Mission.new(capacity, 1, resizes: true), leg = Leg.first()
+  while mission.quadcopter.height() < Task.camera.height {
+    mission.control(leg)
+    leg = leg.next()
+  }
+
+  mission.release_everything()
+  mission
+}
+
+test "a camera frame is taken at its full size, trimmed, and still checked" {
+  var mission = aloft(1 << 18)
+  mission.run(:camera, 0)
+  expect mission.recorder.record.peak_bytes == 160_000
+    and mission.recorder.record.resizes.calls == 1
+  expect 40_000 <= mission.recorder.contents(8).size < 160_000
+
+  damaged = each(0, 1)
+  if damaged == 1 { damage(edit mission.recorder, 8, 39_999) }
+  mission.release_everything()
+  expect mission.damaged_blocks == damaged
 }

@@ -1,5 +1,5 @@
 // Makes the flight's calls to the arena, and records what they cost in steps and in space.
-import flightalloc { Arena, Capacity, Survey }
+import flightalloc { Arena, Capacity, NoRoom, Survey }
 
 // The cost of one kind of call.
 pub data Costs { calls: Int = 0, steps: Int = 0, worst: Int = 0 }
@@ -14,6 +14,8 @@ pub data Record {
   allocations: Costs = Costs {},
   refusals: Costs = Costs {},
   releases: Costs = Costs {},
+  // This includes any that were refused.
+  resizes: Costs = Costs {},
   // The most that was asked for and not yet released, at any moment.
   peak_bytes: Int = 0,
   // The end of the furthest block that was ever handed out.
@@ -45,11 +47,29 @@ pub fn Recorder.store(edit self, contents: [u8]) -> Int? {
 
   edit bytes = @arena.bytes(block.offset) else panic("a new block is live")
   bytes.copy_from(contents)
-  @bytes_in_use += contents.size
   @record.allocations.add(block.steps)
-  @record.peak_bytes = max(@record.peak_bytes, @bytes_in_use)
-  @record.high_water = max(@record.high_water, block.offset + contents.size)
+  @count_space(contents.size, block.offset + contents.size)
   block.offset
+}
+
+// Cuts a block down to this size.
+pub fn Recorder.trim(edit self, offset: Int, size: Size) {
+  before = @contents(offset).size
+  steps = @arena.resize(offset, size) catch e {
+    NoRoom(refusal) = e else panic("a block that has contents is live")
+    @record.resizes.add(refusal.steps)
+    return
+  }
+
+  @record.resizes.add(steps)
+  @count_space(size - before, offset + size)
+}
+
+// Notes that `gained` more bytes are in use, by a block that reaches to `end`.
+inline fn Recorder.count_space(edit self, gained: Int, end: Int) {
+  @bytes_in_use += gained
+  @record.peak_bytes = max(@record.peak_bytes, @bytes_in_use)
+  @record.high_water = max(@record.high_water, end)
 }
 
 pub fn Recorder.contents(self, offset: Int) -> [u8] {

@@ -14,6 +14,17 @@ test "it records each kind of call, and the most space that was used" {
   expect record.fullest.requested_bytes == 12 and record.fullest.overhead_bytes == 28
 }
 
+test "a trim is counted, even if it's refused, and gives back the space that it cuts off" {
+  var recorder = Recorder.new(64)
+  offset = try recorder.store("altitude and heading")
+  recorder.trim(offset, 8)
+  recorder.trim(offset, 57)
+  _ = try recorder.store("pitch and roll")
+  expect recorder.contents(offset) == "altitude"
+  expect recorder.record.resizes == Costs { calls: 2, steps: 27, worst: 24 }
+  expect recorder.record.peak_bytes == 22 and recorder.record.high_water == 38
+}
+
 test "costs keep the total and the worst" {
   var costs = Costs {}
   for steps in [7, 30, 12] { costs.add(steps) }
