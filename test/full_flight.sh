@@ -17,6 +17,22 @@ report=$("$PROGRAM" --arena 1000000 --seconds 300 --seed 2)
 echo "$report" | grep -q '^refused  *[1-9]'
 echo "$report" | diff test/cramped_flight.txt -
 
+# With --resize, both new calls are made, and they count as requests.
+report=$("$PROGRAM" --resize)
+echo "$report"
+echo "$report" | grep -q '^resized  *[1-9]'
+echo "$report" | grep -q '^reallocated  *[1-9]'
+echo "$report" | grep -q '^Bytes copied: [1-9]'
+echo "$report" | grep -q '^Damaged blocks: 0$'
+echo "$report" | grep -q '^After the flight: 0 live blocks, 1 free block$'
+echo "$report" | tr -d , | awk '
+  /^Made/ { requests = $2 }
+  /^(allocated|refused|released|resized|reallocated) / { calls += $2 }
+  END { exit calls != requests }'
+
+report=$("$PROGRAM" --resize --arena 1000000 --seconds 300)
+echo "$report" | grep -q '^refused  *[1-9]'
+
 status=0
 "$PROGRAM" --arena 17 2>/dev/null || status=$?
 test "$status" -eq 2

@@ -1,6 +1,6 @@
-// Keeps the blocks that tasks hold, by the tick at which each is due to be released. The ticks
-// share one pool of entries, so its size follows the blocks that are held, and it stays in the
-// cache.
+// Keeps the blocks that tasks hold, by the tick at which each is due to be released or doubled. The
+// ticks share one pool of entries, so its size follows the blocks that are held, and it stays in
+// the cache.
 
 // The calendar wraps around after this many ticks.
 pub const calendar_size = 1 << 14
@@ -13,21 +13,21 @@ type Link = u32
 
 const no_entry: Link = 0xffff_ffff
 
-data Entry { held: Held, next: Link }
+data Entry<Item: Plain> { item: Item, next: Link }
 
 // Each entry is in one linked list, which is either a tick's or the spare one.
-pub type Calendar { entries: List<Entry>, due: List<Link>, spare: Link }
+pub type Calendar<Item: Plain> { entries: List<Entry<Item>>, due: List<Link>, spare: Link }
   where due.size == calendar_size
 
-pub fn Calendar.new() -> Calendar {
+pub fn Calendar.new() -> Calendar<Item> {
   Calendar { entries: [], due: List.filled(calendar_size, no_entry), spare: no_entry }
 }
 
-pub inline fn Calendar.push(edit self, tick: Int, held: Held) {
+pub inline fn Calendar.push(edit self, tick: Int, item: Item) {
   require tick >= 0
 
   edit first = @due[tick % calendar_size]
-  entry = Entry { held, next: first }
+  entry = Entry { item, next: first }
   if @spare == no_entry {
     first = u32(@entries.size)
     @entries.push(entry)
@@ -38,7 +38,7 @@ pub inline fn Calendar.push(edit self, tick: Int, held: Held) {
 }
 
 // Removes the newest block that's due at this tick.
-pub inline fn Calendar.pop(edit self, tick: Int) -> Held? {
+pub inline fn Calendar.pop(edit self, tick: Int) -> Item? {
   require tick >= 0
 
   edit first = @due[tick % calendar_size]
@@ -46,5 +46,5 @@ pub inline fn Calendar.pop(edit self, tick: Int) -> Held? {
   if at == no_entry { return none }
   first = replace(edit @entries[at].next, @spare)
   @spare = at
-  @entries[at].held
+  @entries[at].item
 }

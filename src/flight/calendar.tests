@@ -2,7 +2,7 @@ type Tick = Int where 0 <= it < 4
 type Call = push(Tick, Held) | pop(Tick)
 
 test "it agrees with a list for each tick, and reuses its entries" (calls: List<Call>) {
-  var calendar = Calendar.new(), lists = List.filled(4, List<Held>()), most_held = 0
+  var calendar = Calendar<Held>.new(), lists = List.filled(4, List<Held>()), most_held = 0
   for call in calls {
     match call {
       :push(tick, held) => {

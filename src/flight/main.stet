@@ -1,5 +1,7 @@
 import cli
-import flightalloc { Capacity, allocate_ceiling, release_ceiling, resize_ceiling }
+import flightalloc {
+  Capacity, allocate_ceiling, reallocate_ceiling, release_ceiling, resize_ceiling,
+}
 import ./mission { Outcome }
 import ./quadcopter { ticks_per_second }
 import ./recorder { Costs }
@@ -9,7 +11,7 @@ data Options {
   seconds: Seconds = 1200,      // how long the flight lasts
   arena: Capacity = 4_194_304,  // the arena's size in bytes
   seed: Int = 1,                // chooses the gusts and the requests
-  resize: Bool,                 // trims camera frames
+  resize: Bool,                 // trims camera frames, and doubles map blocks
 }
 
 Options is cli.Cli
@@ -37,6 +39,7 @@ fn kept_its_promises(outcome: Outcome) -> Bool {
   max(record.allocations.worst, record.refusals.worst) <= allocate_ceiling
     and record.releases.worst <= release_ceiling
     and record.resizes.worst <= resize_ceiling
+    and record.reallocations.worst <= reallocate_ceiling
     and outcome.damaged_blocks == 0
     and outcome.at_end.live_blocks == 0
     and outcome.at_end.free_blocks == 1
@@ -44,8 +47,11 @@ fn kept_its_promises(outcome: Outcome) -> Bool {
 
 fn print_costs(options: Options, outcome: Outcome) {
   record = outcome.record
-  requests =
-    record.allocations.calls + record.refusals.calls + record.releases.calls + record.resizes.calls
+  requests = record.allocations.calls
+    + record.refusals.calls
+    + record.releases.calls
+    + record.resizes.calls
+    + record.reallocations.calls
   Console.print(
     "Flew for {options.seconds} s, at most {outcome.furthest_off_route.to_fixed(1)} m off its route."
   )
@@ -58,14 +64,17 @@ fn print_costs(options: Options, outcome: Outcome) {
   Console.print(cost_row("released", record.releases, release_ceiling))
   if options.resize {
     Console.print(cost_row("resized", record.resizes, resize_ceiling))
+    Console.print(cost_row("reallocated", record.reallocations, reallocate_ceiling))
+    Console.print("Bytes copied: {record.copied_bytes.with_commas()}")
   }
 }
 
 fn cost_row(name: Str, costs: Costs, ceiling: Int) -> Text {
   mean = if costs.calls == 0 { "-" } else { (F64(costs.steps) / F64(costs.calls)).to_fixed(1) }
   worst = if costs.calls == 0 { "-" } else { "{costs.worst}" }
-  name.pad_end(9)
-    + costs.calls.with_commas().pad_start(13)
+  label = name.pad_end(9)
+  label
+    + costs.calls.with_commas().pad_start(22 - label.size)
     + mean.pad_start(7)
     + worst.pad_start(7)
     + "{ceiling}".pad_start(9)

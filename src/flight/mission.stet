@@ -35,6 +35,9 @@ pub data Outcome {
   at_end: Survey,
 }
 
+// A block that's waiting to be doubled, and the tick at which it's due to be released.
+data Doubling { held: Held, due: Int }
+
 type Mission {
   // Whether tasks change the sizes of their blocks.
   resizes: Bool,
@@ -43,7 +46,9 @@ type Mission {
   rng: random.Rng,
   noise: List<u8>,
   // It covers more ticks than any block's lifetime.
-  calendar: Calendar,
+  calendar: Calendar<Held>,
+  // A block is here until it's halfway through its life, and only then in `calendar`.
+  doublings: Calendar<Doubling>,
   // The block that holds the last tick's sensor reading.
   reading: Int? = none,
   // What that block should still contain.
@@ -61,6 +66,7 @@ fn Mission.new(capacity: Capacity, seed: Int, resizes: Bool = false) -> Mission 
     rng,
     noise,
     calendar: Calendar.new(),
+    doublings: Calendar.new(),
   }
 }
 
@@ -82,8 +88,9 @@ pub fn fly(ticks: Int, capacity: Capacity, seed: Int, resizes: Bool = false) -> 
   }
 }
 
-fn Mission.run_tick(edit self, tick: Int, leg: Leg) {
+inline fn Mission.run_tick(edit self, tick: Int, leg: Leg) {
   @release_due(tick)
+  if @resizes { @double_due(tick) }
   @control(leg)
   for task in Task.all { @run(task, tick) }
 }
@@ -108,15 +115,53 @@ fn Mission.release_reading(edit self) {
 // A task that's refused a block does without it.
 fn Mission.run(edit self, task: Task, tick: Int) {
   if tick % task.period != 0 or @quadcopter.height() < task.height { return }
-  trims = @resizes and task is :camera
+  if @resizes and task is :camera | :map {
+    for _ in 0..task.blocks { @take_to_resize(task, tick) }
+    return
+  }
+
   for _ in 0..task.blocks {
     size = @rng.between(task.sizes.0, task.sizes.1)
-    taken = if trims { raw_frame_size } else { size }
-    start = @rng.below(noise_size - taken)
+    start = @rng.below(noise_size - size)
     due = tick + @rng.between(task.lives.0, task.lives.1)
-    offset = @recorder.store(@noise[start..start + taken]) else continue
-    if trims { @recorder.trim(offset, size) }
+    offset = @recorder.store(@noise[start..start + size]) else continue
     @calendar.push(due, Held { offset: u32(offset), start: u32(start), size: u32(size) })
+  }
+}
+
+// Takes a camera frame and trims it, or a map block that will be doubled. It's apart from `run` so
+// that the small, frequent blocks don't pay for it.
+fn Mission.take_to_resize(edit self, task: Task, tick: Int) {
+  size = @rng.between(task.sizes.0, task.sizes.1)
+  (taken, largest) = if task is :camera {
+    (raw_frame_size, raw_frame_size)
+  } else {
+    (size, 2 * size)
+  }
+
+  start = @rng.below(noise_size - largest)
+  life = @rng.between(task.lives.0, task.lives.1)
+  offset = @recorder.store(@noise[start..start + taken]) else return
+  held = Held { offset: u32(offset), start: u32(start), size: u32(size) }
+  if task is :camera {
+    @recorder.trim(offset, size)
+    @calendar.push(tick + life, held)
+  } else {
+    @doublings.push(tick + life / 2, Doubling { held, due: tick + life })
+  }
+}
+
+// Only a block's new half is filled, so its release still checks what the old half kept. One that's
+// refused stays as it is.
+fn Mission.double_due(edit self, tick: Int) {
+  while @doublings.pop(tick) is some(doubling) {
+    var held = doubling.held
+    end = held.start + held.size
+    if @recorder.extend(held.offset, @noise[end..end + held.size]) is some(offset) {
+      held = Held { ..held, offset: u32(offset), size: 2 * held.size }
+    }
+
+    @calendar.push(doubling.due, held)
   }
 }
 
@@ -132,5 +177,8 @@ fn Mission.release_due(edit self, tick: Int) {
 
 fn Mission.release_everything(edit self) {
   @release_reading()
-  for tick in 0..calendar_size { @release_due(tick) }
+  for tick in 0..calendar_size {
+    while @doublings.pop(tick) is some(doubling) { @calendar.push(tick, doubling.held) }
+    @release_due(tick)
+  }
 }

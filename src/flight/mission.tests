@@ -4,6 +4,7 @@ test "the calendar and the noise are large enough for every task" {
   expect Task.all.all(task => 1 <= task.lives.0 and task.lives.1 < calendar_size)
   expect Task.all.all(task => task.sizes.1 < noise_size)
   expect Task.camera.sizes.1 <= raw_frame_size < noise_size
+  expect 2 * Task.map.sizes.1 < noise_size and Task.map.lives.0 / 2 >= 1
 }
 
 test "a flight gives everything back unharmed, however short of room it is" {
@@ -79,4 +80,63 @@ test "a camera frame is taken at its full size, trimmed, and still checked" {
   if damaged == 1 { damage(edit mission.recorder, 8, 39_999) }
   mission.release_everything()
   expect mission.damaged_blocks == damaged
+}
+
+test "a map block is doubled halfway through its life, and stays as it is if that's refused" {
+  has_room = each(true, false)
+  var mission = aloft(1 << 16)
+  mission.run(:map, 0)
+  if not has_room {
+    while mission.recorder.store("x") is not none {}
+  }
+
+  // A block is watched by how it changes the bytes that are in use.
+  var changes = List<(Int, Int)>(), in_use = mission.recorder.arena.survey().requested_bytes
+  first = mission.recorder.contents(8).size
+  for tick in 1..calendar_size {
+    before = mission.recorder.record
+    mission.release_due(tick)
+    mission.double_due(tick)
+    if mission.recorder.record != before {
+      now = mission.recorder.arena.survey().requested_bytes
+      changes.push((tick, now - in_use))
+      in_use = now
+    }
+  }
+
+  (released, _) =
+    try changes.first_where(((_, bytes)) => bytes == if has_room { -2 * first } else { -first })
+  expect changes.has((released / 2, if has_room { first } else { 0 }))
+  expect mission.recorder.record.reallocations.calls == 2 and mission.damaged_blocks == 0
+}
+
+test "damage to a map block is noticed, before it's doubled or in either half after" {
+  var mission = aloft(1 << 16)
+  mission.run(:map, 0)
+  (is_doubled, at_end) = each((false, false), (true, false), (true, true))
+  if is_doubled {
+    for tick in 1..calendar_size { mission.double_due(tick) }
+  }
+
+  offset =
+    try List.filled_by(1 << 16, at => at).first_where(at => mission.recorder.arena.is_live(at))
+  damage(
+    edit mission.recorder,
+    offset,
+    if at_end { mission.recorder.contents(offset).size - 1 } else { 0 },
+  )
+  mission.release_everything()
+  expect mission.damaged_blocks == 1
+}
+
+test "a flight that changes sizes gives everything back unharmed, however short of room it is" {
+  capacity = each(16, 1 << 16, 1 << 18, 1 << 22)
+  outcome = fly(6 * ticks_per_second, capacity, 1, resizes: true)
+  expect outcome.damaged_blocks == 0
+  expect outcome.record.releases.calls == outcome.record.allocations.calls
+
+  // The log's blocks fill a smaller arena, and leave no room for the map's.
+  expect (outcome.record.reallocations.calls > 0) == (capacity >= 1 << 18)
+  expect outcome.at_end
+    == Survey { free_blocks: 1, free_bytes: capacity, largest_free_block: capacity }
 }

@@ -14,8 +14,10 @@ pub data Record {
   allocations: Costs = Costs {},
   refusals: Costs = Costs {},
   releases: Costs = Costs {},
-  // This includes any that were refused.
+  // These two include the calls that were refused.
   resizes: Costs = Costs {},
+  reallocations: Costs = Costs {},
+  copied_bytes: Int = 0,
   // The most that was asked for and not yet released, at any moment.
   peak_bytes: Int = 0,
   // The end of the furthest block that was ever handed out.
@@ -63,6 +65,23 @@ pub fn Recorder.trim(edit self, offset: Int, size: Size) {
 
   @record.resizes.add(steps)
   @count_space(size - before, offset + size)
+}
+
+// Adds some bytes to the end of a block, and returns its offset now, or none if there's no room.
+pub fn Recorder.extend(edit self, offset: Int, added: [u8]) -> Int? {
+  before = @contents(offset).size
+  block = @arena.reallocate(offset, before + added.size) catch e {
+    NoRoom(refusal) = e else panic("a block that has contents is live")
+    @record.reallocations.add(refusal.steps)
+    return none
+  }
+
+  edit bytes = @arena.bytes(block.offset) else panic("a reallocated block is live")
+  bytes[before..].copy_from(added)
+  @record.reallocations.add(block.steps)
+  @record.copied_bytes += block.copied
+  @count_space(added.size, block.offset + before + added.size)
+  block.offset
 }
 
 // Notes that `gained` more bytes are in use, by a block that reaches to `end`.

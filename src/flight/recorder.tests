@@ -25,6 +25,20 @@ test "a trim is counted, even if it's refused, and gives back the space that it 
   expect recorder.record.peak_bytes == 22 and recorder.record.high_water == 38
 }
 
+test "an extension is counted whether it stays, moves or is refused" {
+  var recorder = Recorder.new(64)
+  offset = try recorder.store("yaw")
+  expect recorder.extend(offset, " and") == 8
+  _ = try recorder.store("x")
+  expect recorder.extend(8, " roll") == 40
+  expect recorder.extend(40, " and pitch too") is none
+  expect recorder.contents(40) == "yaw and roll"
+
+  record = recorder.record
+  expect record.reallocations.calls == 3 and record.refusals.calls == 0
+  expect record.copied_bytes == 7 and record.peak_bytes == 13 and record.high_water == 52
+}
+
 test "costs keep the total and the worst" {
   var costs = Costs {}
   for steps in [7, 30, 12] { costs.add(steps) }
