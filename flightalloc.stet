@@ -6,8 +6,8 @@ pub module
 part proofs/arena
 
 import ./heap/blocks {
-  Blocks, bytes_are_kept, first_block_is_at_zero, gap_is_in_a_free_block, read_block,
-  unused_arena_is_one_block, used_block_is_inside,
+  Blocks, bytes_are_kept, first_block_is_at_zero, gap_is_in_a_free_block, read_block, start_alike,
+  start_is_kept, stretch_ends_at_used_block, unused_arena_is_one_block, used_block_is_inside,
 }
 import ./heap/counted { Memory, Meter, Word, WordArray, WordList, steps_taken }
 import ./heap/layout { Block, block_at, header_size, is_free, min_span, offset_of, span_in }
@@ -200,6 +200,44 @@ pub inline fn Arena.release(edit self, offset: Int) -> Int fails NotLive {
 // Changes a live block's size where it stands, and returns the steps that took. It accepts any size
 // from 0 to `resize_limit`, so a block can always shrink. The bytes that it gains aren't cleared.
 pub inline fn Arena.resize(edit self, offset: Int, size: Int) -> Int fails NotLive | NoRoom {
+  claim if succeeds { result == steps_taken() and result <= resize_ceiling }
+  claim if fails NotLive(refusal) {
+    refusal.steps == steps_taken() and refusal.steps <= 1 and refusal.offset == offset
+  }
+
+  claim if fails NoRoom(refusal) {
+    refusal.steps == steps_taken() and refusal.steps <= 3 and refusal.size == size
+  }
+
+  claim if fails { identical(self, old self) }
+
+  // Only a live block is resized, to any size from 0 to its limit.
+  claim (fails NotLive) == (not (old self).is_live(offset))
+  claim succeeds == (old self).fits_in_place(offset, size)
+
+  // It lends the new size, and holds what it did up to the smaller size.
+  claim if succeeds {
+    @bytes(offset)?.size == size and @keeps_start(offset, old self, offset)
+  } by {
+    resized_block_is_kept(old self, self, offset)
+  }
+
+  claim if succeeds { @has_freed_rest(old self, offset, size) }
+
+  // Every offset is as live as it was, and every other block holds what it did.
+  claim @capacity() == (old self).capacity()
+  claim every other: Int { @is_live(other) == (old self).is_live(other) }
+  claim every other: Int {
+    if other != offset and @is_live(other) { @keeps_block(old self, other) }
+  } by {
+    block_is_kept(old self, self, other)
+  }
+
+  claim never panics
+  claim terminates
+  claim never allocates
+  claim never frees
+
   // These would reach the bookkeeping without taking a step.
   claim never uses counted.size_of_loan
   claim never uses Memory.copy_contents
@@ -221,6 +259,24 @@ pub inline fn Arena.resize(edit self, offset: Int, size: Int) -> Int fails NotLi
 // The largest size that `resize` would accept now, which is all the room up to the next live
 // block's header or the end of the arena. Returns none if no live block has this offset.
 pub inline fn Arena.resize_limit(self, offset: Int) -> Int? {
+  claim (result is not none) == @is_live(offset)
+  claim if result is some(limit) {
+    limit == @blocks.stretch_at(offset - header_size) - header_size
+  }
+
+  claim if result is some(limit) {
+    @bytes(offset) is some(bytes)
+      and bytes.size <= limit
+      and @has_room_up_to(offset, offset + limit)
+  } by {
+    limit_is_all_the_room(self, offset)
+  }
+
+  claim never panics
+  claim terminates
+  claim never allocates
+  claim never frees
+
   var meter = Meter.new()
   if not @check_live(offset, edit meter) { return none }
   @blocks.stretch_of(block_at(offset), edit meter) - header_size
@@ -265,6 +321,11 @@ pub inline fn Arena.is_live(self, offset: Int) -> Bool {
 }
 
 inline fn Arena.check_live(self, offset: Int, edit meter: Meter) -> Bool {
+  proved require meter.can_count(1)
+  claim never panics
+  claim meter.has_counted(old meter, 1)
+  claim result == @blocks.is_used(offset - header_size)
+
   header_size <= offset <= @capacity() - (min_span - header_size)
     and offset % alignment == 0
     and @live.has(offset, edit meter)
@@ -344,6 +405,29 @@ pub spec fn Arena.is_empty(self) -> Bool {
 
 pub spec fn Arena.keeps_block(self, before: Arena, offset: Int) -> Bool {
   @bytes(offset) is some(now) and before.bytes(offset) is some(then) and now == then
+}
+
+// The block at `offset` holds what the one at `from` did, up to the smaller of their sizes.
+pub spec fn Arena.keeps_start(self, offset: Int, before: Arena, from: Int) -> Bool {
+  @bytes(offset) is some(now) and before.bytes(from) is some(then) and start_alike(now, then)
+}
+
+pub spec fn Arena.fits_in_place(self, offset: Int, size: Int) -> Bool {
+  @resize_limit(offset) is some(limit) and 0 <= size <= limit
+}
+
+// The next live block's header starts at `end`, or there's none and the arena ends there.
+pub spec fn Arena.has_room_up_to(self, offset: Int, end: Int) -> Bool {
+  (end == @capacity() or (0 <= end < @capacity() and @is_live(end + 8))) and every other: Int {
+    if offset < other < end + 8 { not @is_live(other) }
+  }
+}
+
+// This block takes what a new one of this size would, and the rest of the stretch that it had is
+// one free block, or padding if it's under 16 bytes.
+spec fn Arena.has_freed_rest(self, before: Arena, offset: Int, size: Int) -> Bool {
+  block = offset - header_size
+  @blocks.has_freed_rest(block, max(16, (size + 15) / 8 * 8), before.blocks.stretch_at(block))
 }
 
 // No live block comes near these bytes. One takes 8 bytes before its offset, and at most 16 after

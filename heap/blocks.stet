@@ -13,7 +13,7 @@ import ./layout {
 }
 import ./size_class { Class, Span, alignment, class_count, class_of, compare_spans, is_in_class }
 import ./table { Table, absent }
-import ./tiling { Tiling, every_byte_is_in_a_block, merged_covers, split_covers }
+import ./tiling { Tiling, every_byte_is_in_a_block, merged_covers, recut_covers, split_covers }
 
 // A block is in use if it has a size, and free if it's in a list. Partway through a call it may be
 // neither, and then it's *loose*, and what its words hold doesn't matter.
@@ -183,14 +183,31 @@ pub inline fn Blocks.give_back(edit self, used: Block, edit meter: Meter) {
 // Gives a block that's in use a new size, and frees the rest of its stretch. Returns false, and
 // changes nothing, if that size doesn't fit there.
 pub inline fn Blocks.resize(edit self, block: Block, size: Int, edit meter: Meter) -> Bool {
+  proved require @is_settled() and @is_used(block)
+  proved require meter.can_count(23)
+  claim never panics
+  claim meter.has_counted(old meter, if result { 23 } else { 2 })
+  claim result == (0 <= size <= (old self).stretch_at(block) - header_size)
+  claim @is_settled() and @keeps_contents(old self)
+  claim if result {
+    @has_only_changed(old self, block, size)
+      and @has_freed_rest(block, span_for(size), (old self).stretch_at(block))
+  } else {
+    identical(self, old self)
+  }
+
+  proof inspect(self, block)
+  proof inspect(self, @end_of(block))
   tag = @tag_of(block, edit meter)
   span = span_in(tag)
+  prove span == @span_at(block)
   spare = @free_span_after(block, span, edit meter)
   stretch = span + spare
   if size < 0 or size > stretch - header_size { return false }
 
   needed = span_for(size)
   flags = tag & follows_free_flag
+  prove tag == span + flags
   if spare > 0 { @unlist(u32(Int(block) + span), spare, edit meter) }
   if stretch - needed >= min_span {
     rest = u32(Int(block) + needed)
@@ -207,12 +224,27 @@ pub inline fn Blocks.resize(edit self, block: Block, size: Int, edit meter: Mete
 
 // The span of a block that's in use, plus that of the free block after it, if there is one.
 pub inline fn Blocks.stretch_of(self, block: Block, edit meter: Meter) -> Span {
+  proved require @is_settled() and @is_used(block)
+  proved require meter.can_count(2)
+  claim never panics
+  claim result == @stretch_at(block)
+
+  proof inspect(self, block)
   span = span_in(@tag_of(block, edit meter))
   span + @free_span_after(block, span, edit meter)
 }
 
 // Returns 0 if the next block is in use, or if there's none.
 inline fn Blocks.free_span_after(self, block: Block, span: Span, edit meter: Meter) -> Span {
+  proved require @is_settled() and @is_used(block) and @span_at(block) == span
+  proved require meter.can_count(1)
+  claim never panics
+  claim meter.has_counted(old meter, 1)
+  claim span + result == @stretch_at(block) and Int(block) + span + result <= @capacity()
+  claim (result > 0) == @is_listed(Int(block) + span)
+
+  proof inspect(self, block)
+  proof inspect(self, Int(block) + span)
   next = @block_after(block, span) else return 0
   tag = @tag_of(next, edit meter)
   if is_free(tag) { span_in(tag) } else { 0 }
@@ -262,6 +294,15 @@ inline fn Blocks.keep_whole(edit self, block: Block, span: Span, edit meter: Met
 
 // Tells the block after a loose one that it's about to follow a free block.
 inline fn Blocks.flag_next(edit self, block: Block, span: Span, edit meter: Meter) {
+  proved require @is_sound() and @has_only_loose(block) and @span_at(block) == span
+  proved require not @is_listed(Int(block) + span)
+  proved require meter.can_count(2)
+  claim never panics
+  claim meter.has_counted(old meter, 2)
+  claim @is_sound() and @keeps_contents(old self) and @is_followed_as_if_free(block)
+
+  proof inspect(self, block)
+  proof inspect(self, Int(block) + span)
   if @block_after(block, span) is some(next) {
     @set_tag(next, @tag_of(next, edit meter) | follows_free_flag, edit meter)
   }
@@ -419,8 +460,43 @@ inline fn Blocks.set_header(
   size: Size,
   edit meter: Meter,
 ) {
+  spec next = (old self).end_of(block)
+  spec end = if (old self).is_loose(next) { (old self).end_of(next) } else { next }
+  spec rest = Int(block) + span
+
+  proved require @is_sound() and @is_used(block) and not @is_listed(next)
+  proved require every other: Int { other == next or not @is_loose(other) }
+  proved require holds(span, size) and span >= min_span and span % alignment == 0
+  proved require @memory.word(block) == @span_at(block) + flags
+  proved require rest + min_span <= end or (rest == end and @has_flags_if_used(end, 0))
+  proved require meter.can_count(2)
+  claim never panics
+  claim meter.has_counted(old meter, 2)
+  claim @is_sound() and @keeps_contents(old self)
+  claim @has_only_changed(old self, block, size) and @span_at(block) == span
+  claim every other: Int { @is_loose(other) == (other == rest and rest < end) }
+  claim if rest < end { @end_of(rest) == end and not @follows_listed(rest) }
+  claim @span_at(end) == (old self).span_at(end) and @tag(end) == (old self).tag(end)
+
+  spec before = self
+  proof open_up(self)
+  proof inspect(self, block)
+  prove flags == 0 or flags == follows_free_flag
+  prove (u32(span) | flags) == span + flags by { cases flags == 0 }
+  proof recut_covers(@tiling, @capacity(), block, span, end)
   @memory.store(tag_at(block), u32(span) | flags, edit meter)
   @memory.store(size_at(block), u32(size), edit meter)
+  @tiling = proof_only(@tiling.recut(block, span, end))
+  @sizes = proof_only(@sizes.with_entry(block, size))
+  proof only_links_matter(@lists, before.memory, @memory)
+  prove @memory.word(block) == span + flags
+  prove every other: Int {
+    if @is_used(other) { @is_sound_used_block(other) }
+  }
+
+  prove every other: Int {
+    if @is_listed(other) { @is_sound_free_block(other) }
+  }
 }
 
 // Writes a loose block's tag and footer, and lists it. Neither of its neighbours may be free.

@@ -6,6 +6,12 @@ pub spec fn Blocks.tag(self, block: Int) -> u32 { @memory.word(block) }
 pub spec fn Blocks.span_at(self, block: Int) -> Int { @tiling.span_at(block) }
 pub spec fn Blocks.end_of(self, block: Int) -> Int { @tiling.end_of(block) }
 
+// A block's span, plus that of the free block straight after it, if there is one.
+pub spec fn Blocks.stretch_at(self, block: Int) -> Int {
+  next = @end_of(block)
+  @span_at(block) + if @is_listed(next) { @span_at(next) } else { 0 }
+}
+
 // The size that a block was taken for, or `absent`.
 pub spec fn Blocks.size_in(self, block: Int) -> Int { @sizes.at(block) }
 
@@ -15,6 +21,11 @@ pub spec fn Blocks.bytes_in(self, block: Int) -> [u8] {
   start = block + header_size
   end = start + @size_in(block)
   if 0 <= start <= end <= @capacity() { @memory.peek()[start..end] } else { [] }
+}
+
+// These have the same bytes, as far as the shorter one goes.
+pub spec fn start_alike(a: [u8], b: [u8]) -> Bool {
+  every at in 0..min(a.size, b.size) { a[at] == b[at] }
 }
 
 pub spec fn Blocks.is_used(self, block: Int) -> Bool { @size_in(block) != absent }
@@ -86,11 +97,11 @@ spec fn Blocks.has_flags_if_used(self, block: Int, flags: Int) -> Bool {
 // A block has room for its header and its contents, and at most 16 bytes of padding.
 pub spec fn holds(span: Int, size: Int) -> Bool { size >= 0 and 8 <= span - size <= 24 }
 
-// Every block that's still in use has the same words after its header.
+// Every block that's still in use has the same words after its header, up to its smaller size.
 pub spec fn Blocks.keeps_contents(self, before: Blocks) -> Bool {
   @capacity() == before.capacity() and every block: Int {
     if before.is_used(block) and @is_used(block) {
-      every at in block + 8..block + 8 + before.size_in(block) {
+      every at in block + 8..block + 8 + min(before.size_in(block), @size_in(block)) {
         at % 4 != 0 or @memory.word(at) == before.memory.word(at)
       }
     }
@@ -107,6 +118,18 @@ spec fn Blocks.keeps_tags(self, before: Blocks) -> Bool {
 pub spec fn Blocks.has_only_changed(self, before: Blocks, block: Int, size: Int) -> Bool {
   @size_in(block) == size
     and every other: Int { other == block or @size_in(other) == before.size_in(other) }
+}
+
+// This block has the span that it needs, and the rest of its stretch is one free block, unless
+// that would be under 16 bytes.
+pub spec fn Blocks.has_freed_rest(self, block: Int, needed: Int, stretch: Int) -> Bool {
+  if stretch - needed < 16 {
+    @span_at(block) == stretch
+  } else {
+    @span_at(block) == needed
+      and @is_listed(block + needed)
+      and @span_at(block + needed) == stretch - needed
+  }
 }
 
 // No free block is 1/32 larger than this span, and the arena isn't one free block that's as large.

@@ -119,6 +119,39 @@ pub proof fn bytes_are_kept(before: Blocks, after: Blocks, block: Int) {
   same_words_have_same_bytes(before.memory, after.memory, start, start + before.size_in(block))
 }
 
+// The same, for a block whose size has changed.
+pub proof fn start_is_kept(before: Blocks, after: Blocks, block: Int) {
+  spec start = block + header_size
+  spec end = start + min(before.size_in(block), after.size_in(block))
+
+  require before.is_settled(), after.is_settled(), after.keeps_contents(before)
+  require before.is_used(block), after.is_used(block)
+
+  claim start_alike(after.bytes_in(block), before.bytes_in(block))
+
+  inspect(before, block)
+  inspect(after, block)
+  open_up(before)
+  same_words_have_same_bytes(before.memory, after.memory, start, end)
+}
+
+// A stretch has room for its block, and ends at the next block that's in use, if there is one.
+pub proof fn stretch_ends_at_used_block(blocks: Blocks, block: Int) {
+  spec end = block + blocks.stretch_at(block)
+
+  require blocks.is_settled(), blocks.is_used(block)
+
+  claim 0 <= blocks.size_in(block) <= blocks.stretch_at(block) - header_size
+  claim end == blocks.capacity() or (end < blocks.capacity() and blocks.is_used(end))
+  claim every other: Int {
+    if block < other < end { not blocks.is_used(other) }
+  }
+
+  open_up(blocks)
+  inspect(blocks, block)
+  inspect(blocks, blocks.end_of(block))
+}
+
 // What a walk over the blocks finds at this one.
 pub proof fn read_block(blocks: Blocks, block: Int) {
   require blocks.is_settled(), blocks.has(block)

@@ -62,6 +62,16 @@ pub spec fn Tiling.merged(self, block: u32, next: u32) -> Tiling {
   Tiling { spans: @spans.with_entry(block, span).with_entry(next, absent) }
 }
 
+// Gives a block a new span. What's left up to `end`, which is where this block or the next one
+// ended, becomes one block.
+pub spec fn Tiling.recut(self, block: u32, span: Int, end: Int) -> Tiling {
+  next = max(0, @end_of(block))
+  rest = max(0, block + span)
+  joined = if next < end { @spans.with_entry(next, absent) } else { @spans }
+  resized = joined.with_entry(block, span)
+  Tiling { spans: if rest < end { resized.with_entry(rest, end - rest) } else { resized } }
+}
+
 pub proof fn split_covers(tiling: Tiling, capacity: Int, block: u32, span: u32) {
   require tiling.covers(capacity), span % alignment == 0
   require min_span <= span <= tiling.span_at(block) - min_span
@@ -74,6 +84,27 @@ pub proof fn merged_covers(tiling: Tiling, capacity: Int, block: u32, next: u32)
   require tiling.covers(capacity), tiling.has(block), tiling.has(next), tiling.end_of(block) == next
 
   claim tiling.merged(block, next).covers(capacity)
+}
+
+pub proof fn recut_covers(tiling: Tiling, capacity: Int, block: u32, span: Int, end: Int) {
+  spec next = tiling.end_of(block)
+  spec rest = block + span
+  spec after = tiling.recut(block, span, end)
+
+  require tiling.covers(capacity), tiling.has(block), span >= min_span, span % alignment == 0
+  require end == next or (tiling.has(next) and end == tiling.end_of(next))
+  require rest == end or rest + min_span <= end
+
+  claim after.span_at(block) == span and (rest == end or after.end_of(rest) == end)
+  claim every other: Int {
+    if block < other < end {
+      after.has(other) == (other == rest)
+    } else {
+      other == block or after.span_at(other) == tiling.span_at(other)
+    }
+  }
+
+  claim after.covers(capacity)
 }
 
 // The last block that starts at or before this byte.

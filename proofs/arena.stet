@@ -12,6 +12,39 @@ proof fn block_is_kept(before: Arena, after: Arena, offset: Int) {
   bytes_are_kept(before.blocks, after.blocks, block)
 }
 
+proof fn resized_block_is_kept(before: Arena, after: Arena, offset: Int) {
+  require after.blocks.keeps_contents(before.blocks), before.is_live(offset), after.is_live(offset)
+
+  claim after.keeps_start(offset, before, offset)
+
+  start_is_kept(before.blocks, after.blocks, offset - header_size)
+  lends_its_bytes(before, offset)
+  lends_its_bytes(after, offset)
+}
+
+proof fn lends_its_bytes(arena: Arena, offset: Int) {
+  spec block = offset - header_size
+
+  require arena.is_live(offset)
+
+  claim arena.bytes(offset) is some(bytes)
+    and bytes == arena.blocks.bytes_in(block)
+    and bytes.size == arena.blocks.size_in(block)
+}
+
+proof fn limit_is_all_the_room(arena: Arena, offset: Int) {
+  spec block = offset - header_size
+  spec end = block + arena.blocks.stretch_at(block)
+
+  require arena.is_live(offset)
+
+  claim arena.bytes(offset) is some(bytes) and offset + bytes.size <= end
+  claim arena.has_room_up_to(offset, end)
+
+  stretch_ends_at_used_block(arena.blocks, block)
+  lends_its_bytes(arena, offset)
+}
+
 // Turns what a caller can see, an empty arena or a gap between live blocks, into a free block.
 proof fn facts_about_room(arena: Arena) {
   spec blocks = arena.blocks
