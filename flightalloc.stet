@@ -156,7 +156,8 @@ pub inline fn Arena.allocate(edit self, size: Int) -> Allocation fails NoRoom {
 
 // Gives a block back, merges it with any free neighbours, and returns the steps that took.
 pub inline fn Arena.release(edit self, offset: Int) -> Int fails NotLive {
-  claim if succeeds { result == steps_taken() and result <= release_ceiling }
+  claim if succeeds { result == steps_taken() }
+  claim if succeeds { 0 <= result <= release_ceiling }
   claim if fails NotLive(refusal) {
     refusal.steps == steps_taken() and refusal.steps <= release_ceiling
   }
@@ -285,6 +286,69 @@ pub inline fn Arena.resize_limit(self, offset: Int) -> Int? {
 // Resizes a live block if it can, and otherwise moves it to a new block and releases the old one.
 // A move takes time in proportion to the bytes that it copies, which the steps don't count.
 pub fn Arena.reallocate(edit self, offset: Int, size: Int) -> Reallocation fails NotLive | NoRoom {
+  claim if succeeds {
+    result.steps == steps_taken() and result.steps <= reallocate_ceiling
+  }
+
+  claim if fails NotLive(refusal) {
+    refusal.steps == steps_taken()
+      and refusal.steps <= reallocate_ceiling
+      and refusal.offset == offset
+  }
+
+  claim if fails NoRoom(refusal) {
+    refusal.steps == steps_taken() and refusal.steps <= reallocate_ceiling and refusal.size == size
+  }
+
+  claim if fails { identical(self, old self) }
+  claim (fails NotLive) == (not (old self).is_live(offset))
+
+  // A block that fits where it stands is resized. Any other moves to an offset that wasn't live.
+  spec stays = (old self).fits_in_place(offset, size)
+  claim if stays {
+    succeeds
+      and result.offset == offset
+      and result.copied == 0
+      and @has_freed_rest(old self, offset, size)
+  }
+
+  claim if succeeds and not stays {
+    not (old self).is_live(result.offset) and result.copied == (old self).bytes(offset)?.size
+  }
+
+  // A move is refused on the same terms as an allocation.
+  spec needed = max(16, (size + 15) / 8 * 8)
+  claim if fails NoRoom and size >= 0 { @survey().largest_free_block * 32 < needed * 33 }
+  claim if fails NoRoom and size >= 0 {
+    every start: Int {
+      every end: Int {
+        if @has_gap(start, end) { (end - start) * 32 < needed * 33 }
+      }
+    }
+  }
+
+  // The block lends the new size, and holds what it did up to the smaller size.
+  claim if succeeds {
+    @bytes(result.offset)?.size == size and @keeps_start(result.offset, old self, offset)
+  }
+
+  // A move releases the old offset. Every other block is still live, and holds what it did.
+  claim @capacity() == (old self).capacity()
+  claim if succeeds {
+    every other: Int {
+      @is_live(other) == (other == result.offset or (other != offset and (old self).is_live(other)))
+    }
+  }
+
+  claim every other: Int {
+    if other != offset and (old self).is_live(other) { @keeps_block(old self, other) }
+  }
+
+  claim never panics
+  claim terminates
+  claim never allocates
+  claim never frees
+
   // These would reach the bookkeeping without taking a step.
   claim never uses counted.size_of_loan
   claim never uses Memory.copy_contents except [Blocks.copy_contents]
@@ -300,11 +364,40 @@ pub fn Arena.reallocate(edit self, offset: Int, size: Int) -> Reallocation fails
 
 // Moves a live block to a larger one. `spent` is the steps that the call has taken so far.
 inline fn Arena.move(edit self, offset: Int, size: Int, spent: Int) -> Reallocation {
+  proved require @is_live(offset) and not @fits_in_place(offset, size)
+  proved require 0 <= spent <= resize_ceiling
+
   target = @allocate(size) catch refusal { fail NoRoom { size, steps: spent + refusal.steps } }
   var meter = start_count()
-  copied = @blocks.copy_contents(block_at(offset), block_at(target.offset), edit meter)
+  copied = @copy_block(offset, target.offset, edit meter)
   steps = spent + target.steps + meter.steps + @release(offset)
   Reallocation { offset: target.offset, steps, copied }
+}
+
+// Copies all of one live block to the start of another, and returns how many bytes that was.
+inline fn Arena.copy_block(edit self, from: Int, to: Int, edit meter: Meter) -> Int {
+  proved require @bytes(from) is some(source)
+    and @bytes(to) is some(target)
+    and source.size <= target.size
+  proved require meter.can_count(1)
+  claim never panics
+  claim meter.has_counted(old meter, 1)
+  claim result == (old self).bytes(from)?.size
+  claim @bytes(to)?.size == (old self).bytes(to)?.size and @keeps_start(to, old self, from)
+  claim @capacity() == (old self).capacity()
+  claim every other: Int { @is_live(other) == (old self).is_live(other) }
+  claim every other: Int {
+    if other != to and @is_live(other) { @keeps_block(old self, other) }
+  } by {
+    lends_its_bytes(old self, other)
+    lends_its_bytes(self, other)
+  }
+
+  proof lends_its_bytes(self, from)
+  proof lends_its_bytes(self, to)
+  copied = @blocks.copy_contents(block_at(from), block_at(to), edit meter)
+  proof lends_its_bytes(self, to)
+  copied
 }
 
 // Only this file may make a meter for a call that reports its steps. With one of its own, a

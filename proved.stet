@@ -47,6 +47,35 @@ pub fn release(edit arena: Arena, offset: Int) {
   _ = arena.release(offset) catch _ { return }
 }
 
+// A block can always shrink, however full the arena is, and no size that's out of range is
+// accepted.
+pub fn resize(edit arena: Arena, offset: Int, size: Int) -> Bool {
+  claim never panics
+  claim if (old arena).bytes(offset) is some(bytes) and 0 <= size <= bytes.size { result }
+  claim if size < 0 or size > (old arena).capacity() { not result and identical(arena, old arena) }
+
+  _ = arena.resize(offset, size) catch _ { return false }
+  true
+}
+
+pub fn resize_limit(arena: Arena, offset: Int) -> Int? {
+  claim never panics
+
+  arena.resize_limit(offset)
+}
+
+// A block that shrinks never moves.
+pub fn reallocate(edit arena: Arena, offset: Int, size: Int) -> Int? {
+  claim never panics
+  claim if (old arena).bytes(offset) is some(bytes) and 0 <= size <= bytes.size { result == offset }
+  claim if size < 0 or size > (old arena).capacity() {
+    result is none and identical(arena, old arena)
+  }
+
+  block = arena.reallocate(offset, size) catch _ { return none }
+  block.offset
+}
+
 pub fn is_live(arena: Arena, offset: Int) -> Bool {
   claim never panics
 

@@ -124,6 +124,9 @@ pub inline fn Blocks.give_back(edit self, used: Block, edit meter: Meter) {
   proved require meter.can_count(30)
   claim never panics
   claim meter.has_counted(old meter, 30)
+
+  // Again without the count of calls, so that it can show that a sum of steps doesn't overflow.
+  claim (old meter).steps <= meter.steps <= (old meter).steps + 30
   claim @is_settled() and @keeps_contents(old self)
   claim @has_only_changed(old self, used, absent)
 
@@ -186,7 +189,8 @@ pub inline fn Blocks.resize(edit self, block: Block, size: Int, edit meter: Mete
   proved require @is_settled() and @is_used(block)
   proved require meter.can_count(23)
   claim never panics
-  claim meter.has_counted(old meter, if result { 23 } else { 2 })
+  claim meter.has_counted(old meter, 23)
+  claim result or meter.steps <= (old meter).steps + 2
   claim result == (0 <= size <= (old self).stretch_at(block) - header_size)
   claim @is_settled() and @keeps_contents(old self)
   claim if result {
@@ -252,8 +256,26 @@ inline fn Blocks.free_span_after(self, block: Block, span: Span, edit meter: Met
 
 // Copies all of one used block's contents to the start of another, and returns their size.
 pub inline fn Blocks.copy_contents(edit self, from: Block, to: Block, edit meter: Meter) -> u32 {
+  proved require @is_settled() and @is_used(from) and @is_used(to)
+  proved require @size_in(from) <= @size_in(to)
+  proved require meter.can_count(1)
+  claim never panics
+  claim meter.has_counted(old meter, 1)
+  claim result == @size_in(from)
+  claim @is_settled() and @capacity() == (old self).capacity()
+  claim start_alike(@bytes_in(to), (old self).bytes_in(from))
+  claim every other: Int {
+    if other != to and @is_used(other) { @bytes_in(other) == (old self).bytes_in(other) }
+  } by {
+    other_block_is_unwritten(old self, to, @memory, other)
+  }
+
+  spec before = self
+  proof used_block_is_inside(self, from)
+  proof used_block_is_inside(self, to)
   size = @size_of(from, edit meter)
   @memory.copy_contents(offset_of(from), offset_of(to), size)
+  proof owner_may_write(before, to, @memory)
   size
 }
 

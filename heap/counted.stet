@@ -169,6 +169,9 @@ inline fn size_of_loan(size: u32) -> u32 { size }
 
 // Copies one block's contents to another. That costs no steps either.
 pub inline fn Memory.copy_contents(edit self, from: Int, to: Int, size: u32) {
+  claim @differs_within(old self, to, to + size)
+  claim every at in 0..Int(size) { @bytes[to + at] == (old @bytes)[from + at] }
+
   @bytes.copy_items(from, to, size)
 }
 

@@ -99,6 +99,20 @@ proof fn owner_may_write(blocks: Blocks, block: Block, written: Memory) {
   }
 }
 
+// Nor are any of another block's bytes.
+proof fn other_block_is_unwritten(blocks: Blocks, block: Block, written: Memory, other: Int) {
+  spec start = offset_of(block)
+
+  require blocks.is_settled(), blocks.is_used(block), blocks.is_used(other), other != block
+  require written.differs_within(blocks.memory, start, start + blocks.size_in(block))
+
+  claim Blocks { ..blocks, memory: written }.bytes_in(other) == blocks.bytes_in(other)
+
+  open_up(blocks)
+  inspect(blocks, block)
+  inspect(blocks, other)
+}
+
 pub proof fn used_block_is_inside(blocks: Blocks, block: Int) {
   require blocks.is_settled(), blocks.is_used(block)
 

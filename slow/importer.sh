@@ -27,6 +27,9 @@ fn main() {
     block = arena.allocate(number) catch _ { continue }
     if edit arena.bytes(block.offset) is some(bytes) { bytes.fill(1) }
     Console.print("{arena.is_live(number)} {arena.survey()}")
+    Console.print("{arena.resize_limit(number) else -1}")
+    _ = arena.resize(number, number) catch _ { 0 }
+    _ = arena.reallocate(number, block.offset) catch _ { continue }
     _ = arena.release(number) catch _ { continue }
   }
 }

@@ -61,11 +61,15 @@ fn change_sizes(edit arena: Arena) {
   _ = arena.resize(first, size)
   fence = arena.allocate(0).offset
   edit before = arena.bytes(first) else panic("a resized block is live")
-  for at in 0..size by 4 { before.store_le32(at, u32(at)) }
+  number_words(edit before)
   moved = arena.reallocate(first, size + 8)
   check(moved.offset == fence + 16 and moved.copied == size, "half of the arena moves")
   after = arena.bytes(moved.offset) else panic("a moved block is live")
   for at in 0..size by 4 { check(after.load_le32(at) == at, "a move keeps every word") }
   _ = arena.release(fence)
   _ = arena.release(moved.offset)
+}
+
+fn number_words(edit bytes: [u8]) {
+  for at in 0..bytes.size by 4 { bytes.store_le32(at, u32(at)) }
 }
