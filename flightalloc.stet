@@ -393,11 +393,7 @@ inline fn Arena.copy_block(edit self, from: Int, to: Int, edit meter: Meter) -> 
     lends_its_bytes(self, other)
   }
 
-  proof lends_its_bytes(self, from)
-  proof lends_its_bytes(self, to)
-  copied = @blocks.copy_contents(block_at(from), block_at(to), edit meter)
-  proof lends_its_bytes(self, to)
-  copied
+  @blocks.copy_contents(block_at(from), block_at(to), edit meter)
 }
 
 // Only this file may make a meter for a call that reports its steps. With one of its own, a

@@ -61,7 +61,6 @@ pub inline fn Blocks.take_block(edit self, size: Size, edit meter: Meter) -> Blo
   (class, block, whole) = try @find_free_block(needed, edit meter)
   @unlist_head(class, block, edit meter)
   var span = whole
-  prove @has_only_loose(block)
   if span - needed >= min_span {
     @split(block, span, needed, edit meter)
     span = needed
@@ -69,12 +68,7 @@ pub inline fn Blocks.take_block(edit self, size: Size, edit meter: Meter) -> Blo
     @keep_whole(block, span, edit meter)
   }
 
-  prove @has_only_loose(block) and @span_at(block) == span
-  prove not @follows_listed(block) and @has_flags_if_used(Int(block) + span, 0)
-  prove holds(span, size)
-  prove @keeps_contents(old self)
   @add_used_block(block, span, size, edit meter)
-  prove every other: Int { not @is_loose(other) }
   block
 }
 
@@ -110,7 +104,6 @@ inline fn Blocks.find_free_block(self, needed: Span, edit meter: Meter) -> (Clas
     }
 
     block = @lists.head(class, edit meter)
-    proof head_is_listed(@lists, @memory, class)
     span = span_in(@tag_of(block, edit meter))
     proof compare_spans(needed, own_class, span, class)
   }
@@ -271,8 +264,6 @@ pub inline fn Blocks.copy_contents(edit self, from: Block, to: Block, edit meter
   }
 
   spec before = self
-  proof used_block_is_inside(self, from)
-  proof used_block_is_inside(self, to)
   size = @size_of(from, edit meter)
   @memory.copy_contents(offset_of(from), offset_of(to), size)
   proof owner_may_write(before, to, @memory)
@@ -389,7 +380,6 @@ pub inline fn Blocks.size_of(self, block: Block, edit meter: Meter) -> u32 {
   claim never panics
   claim if @is_settled() and @is_used(block) { result == @size_in(block) }
 
-  proof if @is_settled() { inspect(self, block) }
   @memory.load(size_at(block), edit meter)
 }
 
@@ -444,7 +434,6 @@ inline fn Blocks.set_tag(edit self, block: Block, tag: u32, edit meter: Meter) {
   claim @is_sound() and @keeps_contents(old self) and @memory.word(block) == tag
 
   spec before = self
-  proof open_up(self)
   @memory.store(tag_at(block), tag, edit meter)
   proof only_links_matter(@lists, before.memory, @memory)
 }

@@ -107,10 +107,6 @@ proof fn other_block_is_unwritten(blocks: Blocks, block: Block, written: Memory,
   require written.differs_within(blocks.memory, start, start + blocks.size_in(block))
 
   claim Blocks { ..blocks, memory: written }.bytes_in(other) == blocks.bytes_in(other)
-
-  open_up(blocks)
-  inspect(blocks, block)
-  inspect(blocks, other)
 }
 
 pub proof fn used_block_is_inside(blocks: Blocks, block: Int) {
@@ -119,8 +115,6 @@ pub proof fn used_block_is_inside(blocks: Blocks, block: Int) {
   claim block >= 0 and block % alignment == 0 and block + min_span <= blocks.capacity()
   claim blocks.size_in(block) >= 0
     and block + header_size + blocks.size_in(block) <= blocks.capacity()
-
-  inspect(blocks, block)
 }
 
 pub proof fn bytes_are_kept(before: Blocks, after: Blocks, block: Int) {
@@ -143,9 +137,6 @@ pub proof fn start_is_kept(before: Blocks, after: Blocks, block: Int) {
 
   claim start_alike(after.bytes_in(block), before.bytes_in(block))
 
-  inspect(before, block)
-  inspect(after, block)
-  open_up(before)
   same_words_have_same_bytes(before.memory, after.memory, start, end)
 }
 
@@ -162,7 +153,6 @@ pub proof fn stretch_ends_at_used_block(blocks: Blocks, block: Int) {
   }
 
   open_up(blocks)
-  inspect(blocks, block)
   inspect(blocks, blocks.end_of(block))
 }
 
@@ -182,8 +172,6 @@ pub proof fn read_block(blocks: Blocks, block: Int) {
   } by {
     open_up(blocks)
   }
-
-  inspect(blocks, block)
 }
 
 pub proof fn first_block_is_at_zero(blocks: Blocks) {

@@ -79,8 +79,12 @@ pub proof fn compare_spans(span: Int, class: Int, other: Int, other_class: Int) 
   claim if other_class < class { other < span }
   claim if other_class <= class and span > 0 and other % alignment == 0 { other * 32 < span * 33 }
 
-  // The first two claims come from the classes' order, and the last from their width.
+  // The first claim comes from the classes' order.
   if class < other_class { classes_are_in_order(class, other_class) }
+
+  // So does the second.
   if other_class < class { classes_are_in_order(other_class, class) }
+
+  // The last comes from their width.
   classes_are_narrow(class)
 }

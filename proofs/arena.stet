@@ -18,8 +18,6 @@ proof fn resized_block_is_kept(before: Arena, after: Arena, offset: Int) {
   claim after.keeps_start(offset, before, offset)
 
   start_is_kept(before.blocks, after.blocks, offset - header_size)
-  lends_its_bytes(before, offset)
-  lends_its_bytes(after, offset)
 }
 
 proof fn lends_its_bytes(arena: Arena, offset: Int) {
@@ -42,7 +40,6 @@ proof fn limit_is_all_the_room(arena: Arena, offset: Int) {
   claim arena.has_room_up_to(offset, end)
 
   stretch_ends_at_used_block(arena.blocks, block)
-  lends_its_bytes(arena, offset)
 }
 
 // Turns what a caller can see, an empty arena or a gap between live blocks, into a free block.
@@ -74,8 +71,6 @@ proof fn facts_about_room(arena: Arena) {
   } by {
     gap_is_free(arena, start, end)
   }
-
-  first_block_is_at_zero(blocks)
 }
 
 proof fn used_block_is_live(arena: Arena, block: Int) {
