@@ -1,5 +1,5 @@
 # flightalloc
-A two-level segregated-fit allocator for code that has a deadline, such as a quadcopter's control loop. It hands out blocks of a fixed arena by offset. However fragmented the arena is, **an allocation takes at most 31 steps and a release at most 32**, and each call reports how many it took.
+A two-level segregated-fit allocator for code that has a deadline, such as a quadcopter's control loop. It hands out blocks of a fixed arena by offset. However fragmented the arena is, **an allocation takes at most 31 steps and a release at most 32**, and each call reports how many it took. A live block can also grow or shrink, in at most 24 steps where it stands, or 67 if it may move.
 
 Add it to your project with `stet add PATH/TO/flightalloc local/flightalloc`, and then:
 
@@ -28,9 +28,16 @@ demo/main.stet goes on to handle a refusal.
 | `capacity()` | Returns the arena's size. |
 | `survey()` | Adds up the space that's in use, free, or spent on headers and padding. |
 
-Both failures carry their `steps` too, and the ceilings are `allocate_ceiling` and `release_ceiling`. `new` and `survey` have no ceiling, so keep them out of the control loop. Forget an offset once you've released it, since the next block may get the same one.
+Both failures carry their `steps` too, and the ceilings are `allocate_ceiling`, `release_ceiling`, `resize_ceiling` and `reallocate_ceiling`. `new` and `survey` have no ceiling, so keep them out of the control loop. Forget an offset once you've released it, since the next block may get the same one.
 
 While you edit one block you can't borrow another. To copy between two, go through an array on the stack, since `copy` would use the system's heap.
+
+## Changing a block's size
+A block's *stretch* is the block, with its header and padding, plus the free block straight after it, if there is one. `resize` accepts any size from 0 to the stretch less 8, so a block can always shrink, even in a full arena. The rest of the stretch becomes one free block at once, or padding if it's under 16 bytes. The block keeps its contents up to the smaller size, and the bytes that it gains aren't cleared. Nothing is moved or copied, so the time doesn't depend on any size.
+
+`reallocate` does the same if it can. Otherwise it allocates a new block while the old one is still live, copies the contents, and releases the old one, so use the `offset` that it returns from then on. If that allocation is refused, your block stays as it was.
+
+**A move takes time in proportion to `copied`, and its steps don't count that.** So `reallocate_ceiling` alone doesn't bound a call's time. On a deadline, use `resize`, or budget for copying the block's old size.
 
 ## Steps and space
 A *step* is one read or one write of a 32-bit word of bookkeeping, or one bit scan. That covers headers, links, list heads and bitmaps. A block under 4 KiB has its size class looked up in a table in place of a scan, which is one step too. Arithmetic, comparisons and bounds checks are free, and so is reading the fixed size of the arena or of its map of live offsets. A step isn't a unit of time, since any read may miss the cache.
@@ -42,6 +49,13 @@ A *step* is one read or one write of a 32-bit word of bookkeeping, or one bit sc
 | Take that out of its list | 6 | Merge with the next block | 9 |
 | List what's split off | 11 | Merge with the previous block | 9 |
 | Write the header, and mark it live | 4 | List the merged block | 11 |
+
+| The worst resize | Steps | The worst reallocation | Steps |
+|-|-:|-|-:|
+| Check the offset, and read two headers | 3 | Find that it doesn't fit where it stands | 3 |
+| Take the next block out of its list | 8 | Allocate the new block | 31 |
+| Write the header | 2 | Read the size to copy | 1 |
+| List the rest of the stretch | 11 | Release the old block | 32 |
 
 Each power of two has 32 size classes. A block has an 8-byte header, is padded to a multiple of 8, and takes at least 16 bytes in all. Outside the arena there are 3.3 KB of list heads and bitmaps, and a map of live offsets that's 1/64 of the arena's size. heap/layout.stet draws a block.
 
@@ -75,24 +89,33 @@ This flies a simulated quadcopter for 20 minutes at 1,000 ticks a second. Its au
 
 `--seconds`, `--arena` and `--seed` change the flight. Try `tmp/flight --arena 2500000` to see requests refused.
 
+With `--resize`, each camera frame is taken at 160,000 bytes, filled, and trimmed to its size by `resize`. Each map block is doubled by `reallocate` halfway through its life, or stays as it is if that's refused. The table of steps then ends with these lines, whose rows include the calls that were refused:
+
+    resized         17,726   22.7     24       24
+    reallocated    102,680   41.2     63       67
+    Bytes copied: 201,991,297
+
 ## Timing it
 bench/control_loop.stet makes an hour's calls of a control loop, 116 million in all, as any caller would. It takes about 6 seconds on a 2.3 GHz Xeon, and most of that is the caller's own copying and checking of blocks. bench/odd_loads.stet times tiny arenas, blocks that always split and merge, and sizes that seldom fit. Time them with `stet build`, since `stet run` doesn't optimize.
 
-`allocate` and `release` are inline, and each call of them adds a few hundred instructions to a program. If you call them from many places, wrap them in functions of your own.
+`allocate`, `release` and `resize` are inline, and each call of them adds a few hundred instructions to a program. If you call them from many places, wrap them in functions of your own.
 
 ## What's proved
 These hold for an arena of any size, after any series of calls, and whatever you write in your blocks.
 
-- **Live blocks never overlap.** Each is inside the arena, at a multiple of 8, and `bytes` lends exactly as many bytes as were asked for.
-- **A block keeps its contents until it's released.** No allocation or release changes them, and nor does filling another block.
+- **Live blocks never overlap.** Each is inside the arena, at a multiple of 8, and `bytes` lends exactly as many bytes as were last asked for.
+- **A block keeps its contents until it's released.** No allocation or release changes them, and nor does filling, resizing or reallocating another block. A block whose size changes keeps them up to the smaller size, even if it moves.
 - **Once everything is released, the arena is one free block,** and it then accepts any size up to its capacity less 8.
-- **No allocation or release takes more steps than its ceiling,** even if it's refused. The steps that it reports are the reads, writes and scans that it made through heap/counted.stet, and it never borrows the arena's bytes or makes new words to get around that count. Outside that file, code that copies, compares or swaps the list heads, the bitmaps or the map of live offsets without a step doesn't compile.
-- A size that's negative, or more than the capacity less 8, is refused in 0 steps. Every `NoRoom` has the size as you gave it.
-- No other request is refused while a free block is 1/32 larger than the one that it needs, with its header. Nor is it refused while there's that much room between live blocks, allowing each its header and 16 bytes of padding.
-- A refused allocation or release leaves the arena exactly as it was.
+- **No allocation, release, resize or reallocation takes more steps than its ceiling,** even if it's refused. The steps that it reports are the reads, writes and scans that it made through heap/counted.stet, and it never borrows the arena's bytes or makes new words to get around that count. Only `reallocate` may copy bytes of the arena, which takes no steps. Outside that file, code that copies, compares or swaps the list heads, the bitmaps or the map of live offsets without a step doesn't compile.
+- `allocate` refuses a size that's negative, or more than the capacity less 8, in 0 steps. Every `NoRoom` has the size as you gave it.
+- No other allocation is refused while a free block is 1/32 larger than the one that it needs, with its header. Nor is it refused while there's that much room between live blocks, allowing each its header and 16 bytes of padding. The same goes for reallocating a live block to a size of 0 or more.
+- A refused allocation, release, resize or reallocation leaves the arena exactly as it was.
 - A release is accepted exactly when its offset is live. It makes that offset stop being live, an allocation makes live an offset that wasn't, and neither changes whether any other is.
-- `new`, `allocate`, `release`, `is_live`, `bytes` and `survey` never panic, whatever numbers you pass, unless you give `new` a bad capacity.
-- `allocate`, `release` and `survey` always end, and the first two never use the heap.
+- `resize` and `reallocate` fail with `NotLive` exactly when the offset isn't live, and that's exactly when `resize_limit` is none. They never accept a negative size.
+- `resize` accepts exactly the sizes from 0 to `resize_limit`, which is all the room up to the next live block's header or the end of the arena. So a shrink is always accepted. The block then takes what a new one would, the rest of its stretch is one free block unless it's under 16 bytes, and every offset is as live as it was.
+- `reallocate` accepts those sizes too, frees the rest of the stretch in the same way, and returns the same offset with 0 bytes copied. If it accepts any other, the block moves to an offset that wasn't live, `copied` is its old size, and its old offset is the only one that stops being live.
+- `new`, `allocate`, `release`, `resize`, `resize_limit`, `reallocate`, `is_live`, `bytes` and `survey` never panic, whatever numbers you pass, unless you give `new` a bad capacity.
+- `allocate`, `release`, `resize`, `resize_limit`, `reallocate` and `survey` always end, and all but the last never use the heap.
 - A survey's three totals of bytes add up to the capacity, and its largest free block is the largest.
 - Each block size falls in the class that covers it, and no class is wider than 8 bytes or 1/32 of its smallest size, whichever is more.
 
@@ -102,17 +125,19 @@ The claims are in flightalloc.stet and proved.stet. They rest on one invariant, 
 - A bad capacity is checked at run time, where you make the call, and panics. So does an index outside the bytes that you were lent. `new` can also run out of memory.
 - The count of steps covers the accesses that `steps_taken` lists in heap/counted.stet. These ways around it remain, though the code uses none of them:
   - a new function in that file that reaches a word, and isn't in that list
+  - a second copy of bytes in `Blocks.copy_contents`, which is what `reallocate` moves contents with
   - bookkeeping that's kept in a plain field, or a scan or a table lookup that's made without the `Meter`
   - a second field of one of that file's types, which `swap` could exchange with the first
   - a read inside a `require`, by a helper in flightalloc.stet that gets a second `Meter` from `start_count`
-- No claim limits work that touches no bookkeeping, such as a loop of arithmetic, or the work of `is_live` and `bytes`. That's only tested, as below.
+- No claim limits work that touches no bookkeeping, such as a loop of arithmetic, or the work of `resize_limit`, `is_live` and `bytes`. That's only tested, as below.
 - Of the flight, it's only proved that the survey that it keeps adds up to the arena's size.
 
-The build keeps about 35 bounds checks that the proofs show can't fail, and `stet add` lists them as unproved guards, along with the loop in `survey`. A program that writes to a block proves the package's invariant again, which adds about a minute to its first `stet prove`. It can then say `claim never panics` of its own calls. `must not panic` rejects calls of `allocate`, `release`, `bytes` and `survey`, so use `must only panic explicitly` with that claim, as slow/importer.sh does.
+The build keeps about 45 bounds checks that the proofs show can't fail, and `stet add` lists them as unproved guards, along with the loop in `survey`. A program that writes to a block proves the package's invariant again, which adds about a minute to its first `stet prove`. It can then say `claim never panics` of its own calls. `must not panic` rejects calls that have those checks, such as `allocate`, `release`, `bytes` and `survey`, so use `must only panic explicitly` with that claim, as slow/importer.sh does.
 
 ## What's only tested
-- The machine code of `allocate`, `release`, `is_live` and `bytes` has no loop and no call, and at most 500 instructions each. test/straight_line.sh reads it, for the machine that the test runs on.
-- Both ceilings can be reached.
+- The machine code of `allocate`, `release`, `resize`, `resize_limit`, `is_live` and `bytes` has no loop and no call, and at most 500 instructions each. That of `reallocate` has no loop, at most 1,500 instructions, and one call, which copies. test/straight_line.sh reads it, for the machine that the test runs on.
+- All four ceilings can be reached.
+- A block moves to just where `allocate` would put it.
 - A survey's counts of blocks, and how its bytes are divided among the three totals.
 - The flight notices damage to any of its blocks.
 - Each call gives the same offset, refusal and steps as the untuned allocator in tests/plain_arena.tests.
