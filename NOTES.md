@@ -1,12 +1,12 @@
 # Notes
 
 ## Open questions
-None.
+- Is a block within 1/32 of the largest close enough for `allocate_up_to`? Its ticket asks for the largest free block. But a size class's list isn't sorted, so finding that one means walking a list of any length, which rule 3 and SPEC.md rule out, and sorting the lists would change the old calls' steps. So it takes the first block of the highest class that has any. That's the largest, unless a smaller block of the same class became free after it, which takes two of 512 bytes or more. If blocks of 1,040 and then 1,024 are released, a request for 2,000 gets 1,016 bytes, and not 1,032. The ceiling has room to look at a few more blocks, but that's still a walk, and would only help when the list is short.
 
 ## Rules that must always hold
-1. No two live blocks overlap, and each is inside the arena and as large as I asked.
+1. No two live blocks overlap, and each is inside the arena and as large as I asked. One from `allocate_up_to` lends exactly the size that the call returned, which is never more than I asked for.
 2. What I put in a block stays there until I release it, or cut it off by shrinking the block. Changing a block's size keeps its contents up to the smaller size, even if it moves, and never changes another live block.
-3. No allocation, release, resize or reallocation takes more steps than its published ceiling, even one that's refused.
+3. No allocation, release, resize or reallocation takes more steps than its published ceiling, even one that's refused. `allocate_up_to` is an allocation, so its ceiling is `allocate_ceiling`.
 4. A request that's refused leaves the arena exactly as it was. After a refused resize or reallocation, my block is live and intact.
 5. `allocate` and `reallocate` never refuse me a size of 0 or more while a free block is 1/32 larger than the one that I need.
 6. Once I've released everything, the arena is one free block again.
@@ -16,9 +16,11 @@ None.
 10. The steps that a call reports include every word of bookkeeping that it read or wrote. Copying a block's contents costs none.
 11. `resize` accepts a size exactly when it's from 0 to `resize_limit`, which is the block's stretch less 8. The stretch is the block, with its header and padding, plus any free block straight after it. So a shrink is always accepted.
 12. `resize` never moves or copies contents. `reallocate` only moves a block that `resize` would refuse, to where `allocate` would put it with the old block still live, and then releases the old offset.
+13. `allocate_up_to` never refuses me a size of 0 or more while the arena has a free block.
 
 ## Other rules
 - No list is ever walked. So within rule 5, a request may be refused while a block that only just fits is free, even because of a release: 1,032 bytes fit a lone free block of 1,040, and are refused once one of 1,024 has been released too.
+- `allocate_up_to` gives the block that `allocate` would, in the same steps. If `allocate` would refuse a size of 0 or more, it gives all of one free block, less its header, and no free block is 1/32 larger than that one.
 - A block is named by its offset alone, and there are no handles. A stale offset, or another arena's, releases or resizes whichever live block has that offset now.
 - A request for 0 bytes gets a block of its own, with no bytes.
 - A new block's bytes aren't cleared, and nor are those that a block gains. They may hold what an earlier block did.
