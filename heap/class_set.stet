@@ -40,6 +40,20 @@ pub inline fn ClassSet.next(self, class: Class, edit meter: Meter) -> Class? {
   higher_row * columns + meter.lowest_bit(@column_bits.get(higher_row, edit meter))
 }
 
+// Returns the highest class in the set.
+pub inline fn ClassSet.highest(self, edit meter: Meter) -> Class? {
+  proved require meter.can_count(4)
+  claim never panics
+  claim meter.has_counted(old meter, 4)
+  claim if result is some(found) { @has(found) }
+  claim every higher in (result else -1) + 1..class_count { not @has(higher) }
+
+  filled_rows = @row_bits.get(edit meter)
+  if filled_rows == 0 { return none }
+  row = meter.highest_bit(filled_rows)
+  row * columns + meter.highest_bit(@column_bits.get(row, edit meter))
+}
+
 pub inline fn ClassSet.add(edit self, class: Class, edit meter: Meter) {
   proved require meter.can_count(4)
   claim never panics

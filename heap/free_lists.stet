@@ -49,6 +49,17 @@ pub inline fn FreeLists.next_class(self, class: Class, edit meter: Meter) -> Cla
   @filled.next(class, edit meter)
 }
 
+// Returns the highest class that has a block.
+pub inline fn FreeLists.highest_class(self, edit meter: Meter) -> Class? {
+  proved require meter.can_count(4)
+  claim never panics
+  claim meter.has_counted(old meter, 4)
+  claim if result is some(found) { @is_filled(found) }
+  claim every higher in (result else -1) + 1..class_count { not @is_filled(higher) }
+
+  @filled.highest(edit meter)
+}
+
 // Puts a block at the front of its class's list.
 pub inline fn FreeLists.push(
   edit self,

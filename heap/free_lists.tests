@@ -29,6 +29,7 @@ test "the lists and bitmaps agree with a plain list" (steps: List<(Slot, Pick)>)
       newest_first.insert(0, (block, classes[pick]))
     }
 
+    expect lists.highest_class(edit meter) == newest_first.map(entry => entry.1).max()
     for class in classes {
       expected = newest_first.filter(entry => entry.1 == class).map(entry => entry.0)
       expect lists.walk(memory, class) == expected
