@@ -36,6 +36,9 @@ pub unique type Arena { blocks: Blocks, live: LiveMap } where blocks.capacity() 
 // A new block's offset, which is a multiple of 8, and the steps that it took to allocate.
 pub data Allocation { offset: Int, steps: Int }
 
+// The same, with the size that `allocate_up_to` gave the block.
+pub data SizedAllocation { offset: Int, size: Int, steps: Int }
+
 // Where a block is after `reallocate`, the steps that took, and the bytes that were copied, which
 // are its old size if it moved, and otherwise 0.
 pub data Reallocation { offset: Int, steps: Int, copied: Int }
@@ -152,6 +155,42 @@ pub inline fn Arena.allocate(edit self, size: Int) -> Allocation fails NoRoom {
   proof used_block_is_inside(@blocks, block)
   @live.add(offset_of(block), edit meter)
   Allocation { offset: offset_of(block), steps: meter.steps }
+}
+
+// Takes the block that `allocate` would, or else a smaller one, which is all of a free block that's
+// within 1/32 of the largest. It's only refused if the size is negative or no block is free.
+pub inline fn Arena.allocate_up_to(edit self, size: Int) -> SizedAllocation fails NoRoom {
+  claim never panics
+  claim terminates
+  claim never allocates
+  claim never frees
+
+  // These would reach the bookkeeping without taking a step.
+  claim never uses counted.size_of_loan
+  claim never uses Memory.copy_contents
+  claim never uses Word.new
+  claim never uses WordArray.new
+  claim never uses WordList.new
+  claim never uses Memory.new
+  claim never uses Meter.new except [start_count]
+
+  block = @allocate(size) catch refusal {
+    if size < 0 { fail refusal }
+    return @allocate_less(size, refusal.steps)
+  }
+
+  SizedAllocation { offset: block.offset, size, steps: block.steps }
+}
+
+// Settles for less than a size that was refused. `spent` is the steps that the refusal took.
+inline fn Arena.allocate_less(edit self, size: Int, spent: Int) -> SizedAllocation {
+  proved require 0 <= spent <= allocate_ceiling
+
+  var meter = start_count()
+  (block, given) = @blocks.take_top_block(edit meter)
+    else fail NoRoom { size, steps: spent + meter.steps }
+  @live.add(offset_of(block), edit meter)
+  SizedAllocation { offset: offset_of(block), size: given, steps: spent + meter.steps }
 }
 
 // Gives a block back, merges it with any free neighbours, and returns the steps that took.
@@ -421,7 +460,7 @@ inline fn Arena.check_live(self, offset: Int, edit meter: Meter) -> Bool {
 }
 
 // Lends a live block's bytes, to read or to edit in place. There are exactly as many as were asked
-// for. Returns none if no live block has this offset.
+// for, or as `allocate_up_to` gave. Returns none if no live block has this offset.
 pub inline fn Arena.bytes(self, offset: Int) -> edit [u8]? {
   if not @is_live(offset) { return none }
   @blocks.contents(offset)

@@ -372,3 +372,103 @@ test "a reallocation can reach its ceiling" {
   for index in [0, 2, 4] { _ = arena.release(offsets[index]) }
   expect arena.reallocate(offsets[3], 1024).steps == reallocate_ceiling
 }
+
+// The offset and the size that `allocate_up_to` gives. The block has to lend that size.
+fn up_to(edit arena: Arena, size: Int) -> (Int, Int) {
+  block = arena.allocate_up_to(size)
+  expect arena.bytes(block.offset)?.size == block.size and block.steps <= allocate_ceiling
+  (block.offset, block.size)
+}
+
+test "allocate_up_to gives all of a size that fits" {
+  var arena = Arena.new(4096)
+  expect up_to(edit arena, 100) == (8, 100)
+  expect free_space(arena) == (1, 3984)
+  expect up_to(edit arena, 0) == (120, 0)
+  expect_one_block_after_releasing(edit arena, [8, 120])
+}
+
+test "allocate_up_to gives the whole arena for any size beyond it" {
+  var arena = Arena.new(4096)
+  for size in [4089, 4_294_967_304, Int.max_value()] {
+    expect up_to(edit arena, size) == (8, 4088)
+    expect free_space(arena) == (0, 0)
+    for more in [0, 1, size] {
+      expect arena.allocate_up_to(more) fails NoRoom { size: more, .. }
+    }
+
+    expect_one_block_after_releasing(edit arena, [8])
+  }
+}
+
+// Its free blocks have 208, 1,008 and 440 bytes.
+fn arena_with_three_holes() -> Arena {
+  var arena = Arena.new(4096)
+  expect allocate_all(edit arena, [200, 8, 1000, 8, 2400]) == [8, 216, 232, 1240, 1256]
+  for offset in [232, 8] { _ = arena.release(offset) }
+  arena
+}
+
+test "allocate_up_to takes the holes that are too small from the largest down" {
+  var arena = arena_with_three_holes()
+  expect up_to(edit arena, 2000) == (232, 1000)
+  expect up_to(edit arena, 2000) == (3664, 432)
+  expect up_to(edit arena, 2000) == (8, 200)
+  expect arena.survey().requested_bytes == 4048
+  expect arena.allocate_up_to(2000) fails NoRoom { size: 2000, .. }
+  expect_one_block_after_releasing(edit arena, [8, 216, 232, 1240, 1256, 3664])
+}
+
+test "allocate_up_to takes a close fit if there is one, and sees holes that have merged" {
+  var arena = arena_with_three_holes()
+  expect up_to(edit arena, 150) == (8, 150)
+  _ = arena.release(216)
+  expect up_to(edit arena, 2000) == (168, 1064)
+  expect_one_block_after_releasing(edit arena, [8, 168, 1240, 1256])
+}
+
+test "allocate_up_to refuses a negative size, and can give the smallest block" {
+  var arena = Arena.new(64)
+  expect arena.allocate(40).offset == 8
+  for negative in [-1, Int.min_value()] {
+    expect arena.allocate_up_to(negative) fails NoRoom { size: negative, steps: 0 }
+  }
+
+  expect up_to(edit arena, 9) == (56, 8)
+  expect_one_block_after_releasing(edit arena, [8, 56])
+}
+
+test "a frame that got less than it asked for can be filled and trimmed" {
+  var arena = Arena.new(262_144)
+  expect arena.allocate(150_000).offset == 8
+  write(edit arena, 8, pattern(150_000))
+  expect up_to(edit arena, 160_000) == (150_016, 112_128)
+  frame = pattern(112_128).reversed()
+  write(edit arena, 150_016, frame)
+  _ = arena.resize(150_016, 90_000)
+  expect free_space(arena) == (1, 22_128)
+  expect arena.bytes(8) == pattern(150_000) and arena.bytes(150_016) == frame[..90_000]
+  expect_one_block_after_releasing(edit arena, [8, 150_016])
+}
+
+// The holes share a class, and the largest is last in its list. See the question in NOTES.md.
+test "allocate_up_to walks no list to find a hole that's slightly larger" {
+  (count, size) = (each(1, 100), each(1024, 1032))
+  var arena = Arena.new(1056 + count * 1040), holes = List<Int>()
+  for hole_size in [1032] + List.filled(count, 1016) {
+    holes.push(arena.allocate(hole_size).offset)
+    _ = arena.allocate(0)
+  }
+
+  for hole in holes { _ = arena.release(hole) }
+  expect arena.allocate_up_to(size)
+    == SizedAllocation { offset: holes[count], size: 1016, steps: 20 }
+  expect arena.survey().largest_free_block == 1040
+}
+
+test "allocate_up_to can reach the ceiling of an allocation" {
+  var arena = Arena.new(1 << 16)
+  expect allocate_all(edit arena, [1016, 1]) == [8, 1032]
+  _ = arena.release(8)
+  expect arena.allocate_up_to(1024).steps == allocate_ceiling
+}

@@ -111,6 +111,24 @@ inline fn Blocks.find_free_block(self, needed: Span, edit meter: Meter) -> (Clas
   (class, block, span)
 }
 
+// Takes all of the first block in the highest class that has any, and returns it with its size. A
+// block behind it may be larger, by under 1/32, but no ceiling could cover a walk to find that.
+pub inline fn Blocks.take_top_block(edit self, edit meter: Meter) -> (Block, Size)? {
+  proved require @is_settled()
+  proved require meter.can_count(16)
+  claim never panics
+  claim meter.has_counted(old meter, 16)
+
+  class = try @lists.highest_class(edit meter)
+  block = @lists.head(class, edit meter)
+  span = span_in(@tag_of(block, edit meter))
+  size = span - header_size
+  @unlist_head(class, block, edit meter)
+  @keep_whole(block, span, edit meter)
+  @add_used_block(block, span, size, edit meter)
+  (block, size)
+}
+
 // Frees a block that's in use, and merges it with any free neighbours.
 pub inline fn Blocks.give_back(edit self, used: Block, edit meter: Meter) {
   proved require @is_settled() and @is_used(used)
