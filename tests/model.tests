@@ -34,6 +34,26 @@ fn Pair.allocate(edit self, size: Size) {
   @place(block.offset, size, [])
 }
 
+fn Pair.allocate_up_to(edit self, size: Int) {
+  largest = @stretches.filter(other => other.contents is none).map(other => other.span).max()
+  block = @arena.allocate_up_to(size) catch refusal {
+    expect size < 0 or largest is none
+    expect refusal.size == size and refusal.steps <= allocate_ceiling
+    return
+  }
+
+  expect block.steps <= allocate_ceiling and 0 <= block.size <= size
+
+  // A block that falls short is all of a free stretch, and none is 1/32 larger.
+  if block.size < size {
+    taken = Stretch { start: block.offset - 8, span: block.size + 8 }
+    expect @may_refuse(size) and @stretches.has(taken)
+    expect largest is some(span) and span * 32 < taken.span * 33
+  }
+
+  @place(block.offset, block.size, [])
+}
+
 fn Pair.may_refuse(self, size: Int) -> Bool {
   not 0 <= size <= @arena.capacity()
     or @stretches.all(other => other.contents is not none or other.span * 32 < span_for(size) * 33)
@@ -215,6 +235,8 @@ type LargeSize = Int where 0 <= it <= 9000
 type Step =
   | small(u8)
   | large(LargeSize)
+  | up_to(LargeSize)
+  | up_to_any(Int)
   | release(u8)
   | release_near(u8)
   | release_any(Int)
@@ -231,6 +253,8 @@ test "any series of calls agrees with the plain list" (units: SmallCapacity, ste
     match step {
       :small(size) => pair.allocate(size)
       :large(size) => pair.allocate(size)
+      :up_to(size) => pair.allocate_up_to(size)
+      :up_to_any(size) => pair.allocate_up_to(size)
       :release(n) => pair.release_nth(n)
       :release_near(offset) => pair.release(Int(offset) * 4)
       :release_any(offset) => pair.release(offset)
@@ -301,6 +325,25 @@ test "a long run of changing sizes agrees with the plain list" (seed: Int) {
       0..=2 => pair.allocate(rng.below(2 << rng.below(bits)))
       3..=4 => pair.release(offset)
       5..=7 => pair.resize(offset, pair.new_size(offset, bits))
+      else => pair.reallocate(offset, pair.new_size(offset, bits))
+    }
+
+    pair.compare()
+  }
+
+  pair.expect_one_block_once_emptied()
+}
+
+test "a long run of settling for less agrees with the plain list" (seed: Int) {
+  set_time_limit(120s)
+  (capacity, bits, calls) = each((12_008, 11, 300), (1 << 19, 19, 30))
+  var pair = Pair.new(capacity, seed), rng = random.stream(seed, 1)
+  for _ in 0..calls {
+    offset = pair.nth_offset(rng.below(1000))
+    match rng.below(10) {
+      0..=4 => pair.allocate_up_to(rng.below(1 << (bits - rng.below(5))))
+      5..=7 => pair.release(offset)
+      8 => pair.resize(offset, pair.new_size(offset, bits))
       else => pair.reallocate(offset, pair.new_size(offset, bits))
     }
 

@@ -49,6 +49,28 @@ pub fn PlainArena.allocate(edit self, size: Int) -> Answer {
   @answer(block)
 }
 
+// Also returns the size that the block got, or the one that was refused.
+pub fn PlainArena.allocate_up_to(edit self, size: Int) -> (Answer, Int) {
+  whole = @allocate(size)
+  if whole.offset is not none or size < 0 { return (whole, size) }
+
+  rows = @get(:row_bits)
+  if rows == 0 { return (@answer(none), size) }
+  row = @scan(rows.bit_width() - 1)
+  columns = @get(:column_bits(row))
+  class = row * 32 + @scan(columns.bit_width() - 1)
+  block = @get(:head(class))
+  span = @get(:arena(block - 8)).round_down(8)
+
+  @remove_head(class, block)
+  if block + span < @capacity { _ = @clear_bits(:arena(block + span - 8), follows_free_flag) }
+  given = min(size, span - 8)
+  @set(:arena(block - 8), span)
+  @set(:arena(block - 4), given)
+  @set_bits(:live_bits(block / 256), 1 << (block / 8 % 32))
+  (@answer(block), given)
+}
+
 pub fn PlainArena.release(edit self, offset: Int) -> Answer {
   @steps = 0
   if offset < 0 or offset % 8 != 0 or offset >= @capacity.round_up(256) { return @answer(none) }

@@ -23,6 +23,17 @@ fn Twins.allocate(edit self, size: Int) -> Int? {
   block.offset
 }
 
+fn Twins.allocate_up_to(edit self, size: Int) {
+  expected = @plain.allocate_up_to(size)
+  block = @arena.allocate_up_to(size) catch refusal {
+    expect (Answer { offset: none, steps: refusal.steps }, refusal.size) == expected
+    return
+  }
+
+  expect (Answer { offset: block.offset, steps: block.steps }, block.size) == expected
+  @live.push(block.offset)
+}
+
 fn Twins.release(edit self, offset: Int) {
   expected = @plain.release(offset)
   expect @arena.is_live(offset) == (expected.offset is not none)
@@ -77,7 +88,14 @@ fn Twins.nth_offset(self, n: Int) -> Int {
 
 type SmallCapacity = Int where 2 <= it <= 1024  // In units of 8 bytes.
 type LargeSize = Int where 0 <= it <= 9000
-type Call = small(u8) | large(LargeSize) | any_size(Int) | release(u8) | release_any(Int)
+
+type Call =
+  | small(u8)
+  | large(LargeSize)
+  | any_size(Int)
+  | up_to(Int)
+  | release(u8)
+  | release_any(Int)
 
 test "any series of calls gets the plain answers" (units: SmallCapacity, calls: List<Call>) {
   var twins = Twins.new(units * 8)
@@ -86,6 +104,7 @@ test "any series of calls gets the plain answers" (units: SmallCapacity, calls: 
       :small(size) => _ = twins.allocate(size)
       :large(size) => _ = twins.allocate(size)
       :any_size(size) => _ = twins.allocate(size)
+      :up_to(size) => twins.allocate_up_to(size)
       :release(n) => twins.release_nth(n)
       :release_any(offset) => twins.release(offset)
     }
@@ -119,6 +138,17 @@ test "a long run of changing sizes gets the plain answers" (seed: Int) {
       3..=4 => twins.release(offset)
       5..=7 => twins.resize(offset, size)
       else => twins.reallocate(offset, size)
+    }
+  }
+}
+
+test "a long run of settling for less gets the plain answers" (seed: Int) {
+  var twins = Twins.new(24_008), rng = random.new(seed)
+  for _ in 0..1000 {
+    match rng.below(10) {
+      0..=2 => twins.allocate_up_to(rng.below(2 << rng.below(15)) - 1)
+      3..=5 => twins.allocate_up_to(1016 + rng.below(64))  // These share a few classes.
+      else => twins.release_nth(rng.below(1000))
     }
   }
 }
