@@ -43,6 +43,8 @@ fn main() {
   check(arena.survey() == empty, "the blocks merge into one")
   change_sizes(edit arena)
   check(arena.survey() == empty, "blocks that changed size merge into one")
+  settle_for_less(edit arena)
+  check(arena.survey() == empty, "blocks that got less than was asked merge into one")
 }
 
 fn change_sizes(edit arena: Arena) {
@@ -68,6 +70,17 @@ fn change_sizes(edit arena: Arena) {
   for at in 0..size by 4 { check(after.load_le32(at) == at, "a move keeps every word") }
   _ = arena.release(fence)
   _ = arena.release(moved.offset)
+}
+
+fn settle_for_less(edit arena: Arena) {
+  whole = arena.allocate_up_to(Int.max_value())
+  check(whole.offset == 8 and whole.size == 4_294_967_280, "the largest Int gets the whole arena")
+  check(arena.bytes(whole.offset)?.size == whole.size, "a block lends the size that it got")
+  _ = arena.resize(whole.offset, capacity - 24)
+  last = arena.allocate_up_to(capacity - 8)
+  check(last.offset == capacity - 8 and last.size == 8, "a large size gets the last 16 bytes")
+  _ = arena.release(whole.offset)
+  _ = arena.release(last.offset)
 }
 
 fn number_words(edit bytes: [u8]) {

@@ -19,7 +19,7 @@ stop() {
   exit 1
 }
 
-for name in allocate release resize resize_limit is_live last_byte; do
+for name in allocate allocate_up_to release resize resize_limit is_live last_byte; do
   code=$(listing $name)
   if has_loop "$code"; then stop "$name has a loop"; fi
   if has_call "$code"; then stop "$name calls other code"; fi

@@ -5,6 +5,10 @@ export fn allocate(edit arena: Arena, size: Int) -> Int {
   arena.allocate(size).steps catch refusal { refusal.steps }
 }
 
+export fn allocate_up_to(edit arena: Arena, size: Int) -> Int {
+  arena.allocate_up_to(size).steps catch refusal { refusal.steps }
+}
+
 export fn release(edit arena: Arena, offset: Int) -> Int {
   arena.release(offset) catch refusal { refusal.steps }
 }

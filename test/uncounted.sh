@@ -69,6 +69,11 @@ before='size = @size_of(from, edit meter)'
 rejects other-route 'if @memory.contents(0, 4) == "free" { return 0 }'
 rejects other-route 'var second = Meter.new()' '_ = @tag_of(from, edit second)'
 
+# So is the part of `allocate_up_to` that settles for less.
+before='size = span - header_size'
+rejects other-route 'if @memory.contents(0, 4) == "free" { return none }'
+rejects other-route 'var second = Meter.new()' '_ = @tag_of(block, edit second)'
+
 # A `require` may run, but a claim can't count the calls that it makes.
 file=heap/live_map.stet before='require offset < @limit(), offset % alignment == 0'
 helper='fn LiveMap.first(self, take meter: Meter) -> u32 { @words.get(0, edit meter) }'
