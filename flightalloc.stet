@@ -114,6 +114,10 @@ pub inline fn Arena.allocate(edit self, size: Int) -> Allocation fails NoRoom {
 
   claim if (old self).is_empty() { succeeds == could_fit }
 
+  // `allocate_up_to` goes on from a refusal, with the steps that are left, to a list's first block.
+  claim if fails NoRoom(refusal) { 0 <= refusal.steps <= 10 }
+  claim if fails and size >= 0 { @blocks.has_no_head_for(needed) }
+
   // The block is new, and lends as many bytes as were asked for.
   claim if succeeds {
     not (old self).is_live(result.offset) and @bytes(result.offset)?.size == size
@@ -160,6 +164,57 @@ pub inline fn Arena.allocate(edit self, size: Int) -> Allocation fails NoRoom {
 // Takes the block that `allocate` would, or else a smaller one, which is all of a free block that's
 // within 1/32 of the largest. It's only refused if the size is negative or no block is free.
 pub inline fn Arena.allocate_up_to(edit self, size: Int) -> SizedAllocation fails NoRoom {
+  claim if succeeds {
+    result.steps == steps_taken() and result.steps <= allocate_ceiling
+  }
+
+  claim if fails NoRoom(refusal) {
+    refusal.steps == steps_taken() and refusal.steps <= allocate_ceiling and refusal.size == size
+  }
+
+  claim if fails { identical(self, old self) }
+
+  // It first asks `allocate` for the whole size, and gives that block if there is one.
+  claim Arena.allocate.calls.size == 1
+  claim before Arena.allocate(arena, asked) { identical(arena, old self) and asked == size }
+  claim every whole: Allocation {
+    if Arena.allocate returned whole {
+      succeeds and result == SizedAllocation { offset: whole.offset, size, steps: whole.steps }
+    }
+  }
+
+  // Any free block will do for a size of 0 or more.
+  spec largest = (old self).survey().largest_free_block
+  claim fails == (size < 0 or largest == 0)
+
+  // The block is new, and lends the size that's returned, which is no more than was asked for.
+  claim if succeeds { 0 <= result.size <= size }
+  claim if succeeds {
+    not (old self).is_live(result.offset) and @bytes(result.offset)?.size == result.size
+  }
+
+  // It only falls short where `allocate` may refuse. Then it's all of a free block, and none was
+  // 1/32 larger.
+  spec needed = max(16, (size + 15) / 8 * 8)
+  claim if succeeds and result.size < size {
+    largest * 32 < needed * 33
+      and (old self).has_free_block(result.offset - 8, result.size + 8)
+      and largest * 32 < (result.size + 8) * 33
+  }
+
+  // Every block that was live holds what it did.
+  claim @capacity() == (old self).capacity()
+  claim every other: Int {
+    if (old self).is_live(other) { @keeps_block(old self, other) }
+  }
+
+  // The new block is live, and every other offset is as live as it was.
+  claim if succeeds {
+    every other: Int {
+      @is_live(other) == (other == result.offset or (old self).is_live(other))
+    }
+  }
+
   claim never panics
   claim terminates
   claim never allocates
@@ -185,10 +240,16 @@ pub inline fn Arena.allocate_up_to(edit self, size: Int) -> SizedAllocation fail
 // Settles for less than a size that was refused. `spent` is the steps that the refusal took.
 inline fn Arena.allocate_less(edit self, size: Int, spent: Int) -> SizedAllocation {
   proved require 0 <= spent <= allocate_ceiling
+  claim every other: Int {
+    if (old self).is_live(other) { @keeps_block(old self, other) }
+  } by {
+    block_is_kept(old self, self, other)
+  }
 
   var meter = start_count()
   (block, given) = @blocks.take_top_block(edit meter)
     else fail NoRoom { size, steps: spent + meter.steps }
+  proof used_block_is_inside(@blocks, block)
   @live.add(offset_of(block), edit meter)
   SizedAllocation { offset: offset_of(block), size: given, steps: spent + meter.steps }
 }
@@ -564,6 +625,10 @@ pub spec fn Arena.has_gap(self, start: Int, end: Int) -> Bool {
   0 <= start < end <= @capacity() and every offset: Int {
     if @bytes(offset) is some(bytes) { offset + bytes.size + 16 <= start or end <= offset - 8 }
   }
+}
+
+spec fn Arena.has_free_block(self, start: Int, span: Int) -> Bool {
+  @blocks.is_listed(start) and @blocks.span_at(start) == span
 }
 
 // Of the free blocks that start before `end`. It's 0 if there are none.

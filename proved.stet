@@ -41,6 +41,19 @@ pub fn allocate(edit arena: Arena, size: Int) -> Int? {
   block.offset
 }
 
+// A block never lends more than was asked for, and an empty arena gives all of it that fits.
+pub fn allocate_up_to(edit arena: Arena, size: Int) -> Int? {
+  claim never panics
+  claim if result is some(offset) { arena.bytes(offset) is some(bytes) and bytes.size <= size }
+  claim if size < 0 { result is none and identical(arena, old arena) }
+  claim if size >= 0 and (old arena).is_empty() {
+    result is some(offset) and arena.bytes(offset)?.size == min(size, arena.capacity() - 8)
+  }
+
+  block = arena.allocate_up_to(size) catch _ { return none }
+  block.offset
+}
+
 pub fn release(edit arena: Arena, offset: Int) {
   claim never panics
 

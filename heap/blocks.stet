@@ -54,7 +54,9 @@ pub inline fn Blocks.take_block(edit self, size: Size, edit meter: Meter) -> Blo
   claim if result is some(block) {
     not (old self).is_used(block) and @has_only_changed(old self, block, size)
   } else {
-    identical(self, old self) and @has_no_room_for(span_for(size))
+    identical(self, old self)
+      and @has_no_room_for(span_for(size))
+      and @has_no_head_for(span_for(size))
   }
 
   needed = span_for(size)
@@ -85,7 +87,7 @@ inline fn Blocks.find_free_block(self, needed: Span, edit meter: Meter) -> (Clas
       and @span_at(block) == span
       and span >= needed
   } else {
-    @has_no_room_for(needed)
+    @has_no_room_for(needed) and @has_no_head_for(needed)
   }
 
   proof open_up(self)
@@ -118,9 +120,26 @@ pub inline fn Blocks.take_top_block(edit self, edit meter: Meter) -> (Block, Siz
   proved require meter.can_count(16)
   claim never panics
   claim meter.has_counted(old meter, 16)
+  claim @is_settled() and @keeps_contents(old self)
+  claim if result is some((block, size)) {
+    (old self).is_head(block)
+      and (old self).span_at(block) == size + header_size
+      and (old self).is_nearly_largest(size + header_size)
+      and not (old self).is_used(block)
+      and @has_only_changed(old self, block, size)
+  } else {
+    identical(self, old self) and every block: Int { not @is_listed(block) }
+  }
 
-  class = try @lists.highest_class(edit meter)
+  proof open_up(self)
+  class = @lists.highest_class(edit meter) else {
+    proof no_filled_class(self)
+    return none
+  }
+
   block = @lists.head(class, edit meter)
+  proof head_is_listed(@lists, @memory, class)
+  proof top_class_is_nearly_largest(self, @span_at(block), class)
   span = span_in(@tag_of(block, edit meter))
   size = span - header_size
   @unlist_head(class, block, edit meter)

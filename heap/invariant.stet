@@ -141,6 +141,24 @@ pub spec fn Blocks.has_no_room_for(self, span: Int) -> Bool {
   }
 }
 
+// No free block is 1/32 larger than this span.
+pub spec fn Blocks.is_nearly_largest(self, span: Int) -> Bool {
+  every block: Int {
+    if @is_listed(block) { @span_at(block) * 32 < span * 33 }
+  }
+}
+
+// No list's first block is as large as this span.
+pub spec fn Blocks.has_no_head_for(self, span: Int) -> Bool {
+  every block: Int {
+    if @is_head(block) { @span_at(block) < span }
+  }
+}
+
+pub spec fn Blocks.is_head(self, block: Int) -> Bool {
+  @is_listed(block) and @lists.first(@lists.class_at(block)) == block
+}
+
 // This block is now loose, with the neighbours that a free block has, and the others are as they
 // were.
 spec fn Blocks.has_unlisted(self, before: Blocks, block: Int) -> Bool {

@@ -45,6 +45,7 @@ proof fn no_higher_class(blocks: Blocks, span: Int, class: Class) {
   require blocks.lists.first(class) == no_block or blocks.span_at(blocks.lists.first(class)) < span
 
   claim blocks.has_no_room_for(span)
+  claim blocks.has_no_head_for(span)
 
   open_up(blocks)
   prove every block: Int {
@@ -55,6 +56,37 @@ proof fn no_higher_class(blocks: Blocks, span: Int, class: Class) {
   } by {
     listed_block_has_head(blocks.lists, blocks.memory, block)
     compare_spans(span, class, blocks.span_at(block), blocks.lists.class_at(block))
+  }
+
+  prove every block: Int {
+    if blocks.is_head(block) { blocks.span_at(block) < span }
+  } by {
+    listed_block_has_head(blocks.lists, blocks.memory, block)
+    compare_spans(span, class, blocks.span_at(block), blocks.lists.class_at(block))
+  }
+}
+
+proof fn top_class_is_nearly_largest(blocks: Blocks, span: Int, class: Class) {
+  require blocks.is_sound(), span > 0, is_in_class(span, class)
+  require every higher in class + 1..class_count { not blocks.lists.is_filled(higher) }
+
+  claim blocks.is_nearly_largest(span)
+
+  open_up(blocks)
+  prove every block: Int {
+    if blocks.is_listed(block) { blocks.span_at(block) * 32 < span * 33 }
+  } by {
+    listed_block_has_head(blocks.lists, blocks.memory, block)
+    compare_spans(span, class, blocks.span_at(block), blocks.lists.class_at(block))
+  }
+}
+
+proof fn no_filled_class(blocks: Blocks) {
+  require blocks.is_sound(), every class in 0..class_count { not blocks.lists.is_filled(class) }
+
+  claim every block: Int { not blocks.is_listed(block) } by {
+    open_up(blocks)
+    if blocks.is_listed(block) { listed_block_has_head(blocks.lists, blocks.memory, block) }
   }
 }
 

@@ -26,6 +26,7 @@ fn main() {
     number = arg.to_int() else continue
     block = arena.allocate(number) catch _ { continue }
     if edit arena.bytes(block.offset) is some(bytes) { bytes.fill(1) }
+    _ = arena.allocate_up_to(number) catch _ { continue }
     Console.print("{arena.is_live(number)} {arena.survey()}")
     Console.print("{arena.resize_limit(number) else -1}")
     _ = arena.resize(number, number) catch _ { 0 }
