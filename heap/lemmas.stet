@@ -60,9 +60,6 @@ proof fn no_higher_class(blocks: Blocks, span: Int, class: Class) {
 
   prove every block: Int {
     if blocks.is_head(block) { blocks.span_at(block) < span }
-  } by {
-    listed_block_has_head(blocks.lists, blocks.memory, block)
-    compare_spans(span, class, blocks.span_at(block), blocks.lists.class_at(block))
   }
 }
 
@@ -72,7 +69,6 @@ proof fn top_class_is_nearly_largest(blocks: Blocks, span: Int, class: Class) {
 
   claim blocks.is_nearly_largest(span)
 
-  open_up(blocks)
   prove every block: Int {
     if blocks.is_listed(block) { blocks.span_at(block) * 32 < span * 33 }
   } by {
@@ -85,7 +81,6 @@ proof fn no_filled_class(blocks: Blocks) {
   require blocks.is_sound(), every class in 0..class_count { not blocks.lists.is_filled(class) }
 
   claim every block: Int { not blocks.is_listed(block) } by {
-    open_up(blocks)
     if blocks.is_listed(block) { listed_block_has_head(blocks.lists, blocks.memory, block) }
   }
 }
@@ -185,7 +180,6 @@ pub proof fn stretch_ends_at_used_block(blocks: Blocks, block: Int) {
   }
 
   open_up(blocks)
-  inspect(blocks, blocks.end_of(block))
 }
 
 // What a walk over the blocks finds at this one.
