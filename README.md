@@ -19,11 +19,12 @@ demo/main.stet goes on to handle a refusal.
 |-|-|
 | `Arena.new(capacity)` | Makes an arena of 16 to 2^32 - 8 bytes, in multiples of 8. Check a number from outside with `Capacity.of(n)`. |
 | `allocate(size)` | Returns a new block's `offset` and the `steps` taken, or fails with `NoRoom`. The size can be any Int, and a negative one is always refused. |
+| `allocate_up_to(size)` | Allocates, and settles for less if it has to. Returns the block's `offset`, the `size` that it got and the `steps` taken, or fails with `NoRoom`. |
 | `release(offset)` | Gives a block back and returns the steps taken, or fails with `NotLive`. |
 | `resize(offset, size)` | Changes a live block's size where it stands and returns the steps taken, or fails with `NotLive` or `NoRoom`. |
 | `resize_limit(offset)` | Returns the largest size that `resize` would accept now, or none if the offset isn't live. |
 | `reallocate(offset, size)` | Resizes a block if it can, and otherwise moves it. Returns its `offset`, the `steps` taken and the bytes `copied`, or fails with `NotLive` or `NoRoom`. |
-| `bytes(offset)` | Lends a live block's bytes, exactly as many as were asked for, to read or edit. |
+| `bytes(offset)` | Lends a live block's bytes, to read or edit. There are exactly as many as were asked for, or as `allocate_up_to` gave. |
 | `is_live(offset)` | Says whether a live block has that offset. |
 | `capacity()` | Returns the arena's size. |
 | `survey()` | Adds up the space that's in use, free, or spent on headers and padding. |
@@ -31,6 +32,11 @@ demo/main.stet goes on to handle a refusal.
 Both failures carry their `steps` too, and the ceilings are `allocate_ceiling`, `release_ceiling`, `resize_ceiling` and `reallocate_ceiling`. `new` and `survey` have no ceiling, so keep them out of the control loop. Forget an offset once you've released it, since the next block may get the same one.
 
 While you edit one block you can't borrow another. To copy between two, go through an array on the stack, since `copy` would use the system's heap.
+
+## Settling for less
+`allocate_up_to` gives the block that `allocate` would. If `allocate` would refuse, it gives all of the largest free block that it can find, less the 8-byte header, so use the `size` that it returns. You can ask for more than the arena holds, up to the largest Int. It's only refused if the size is negative or no block is free. It's an allocation like any other, and its ceiling is `allocate_ceiling`.
+
+**The block that it finds is within 1/32 of the largest, but isn't always the largest.** It's the first in the list of the highest size class that has any, since no ceiling could cover a walk along that list. If blocks of 1,040 and then 1,024 bytes are released, a request for 2,000 gets 1,016, and so does one for 1,032.
 
 ## Changing a block's size
 A block's *stretch* is the block, with its header and padding, plus the free block straight after it, if there is one. `resize` accepts any size from 0 to the stretch less 8, so a block can always shrink, even in a full arena. The rest of the stretch becomes one free block at once, or padding if it's under 16 bytes. The block keeps its contents up to the smaller size, and the bytes that it gains aren't cleared. Nothing is moved or copied, so the time doesn't depend on any size.
@@ -98,24 +104,25 @@ With `--resize`, each camera frame is taken at 160,000 bytes, filled, and trimme
 ## Timing it
 bench/control_loop.stet makes an hour's calls of a control loop, 116 million in all, as any caller would. It takes about 6 seconds on a 2.3 GHz Xeon, and most of that is the caller's own copying and checking of blocks. bench/odd_loads.stet times tiny arenas, blocks that always split and merge, and sizes that seldom fit. Time them with `stet build`, since `stet run` doesn't optimize.
 
-`allocate`, `release` and `resize` are inline, and each call of them adds a few hundred instructions to a program. If you call them from many places, wrap them in functions of your own.
+`allocate`, `allocate_up_to`, `release` and `resize` are inline, and each call of them adds a few hundred instructions to a program. If you call them from many places, wrap them in functions of your own.
 
 ## What's proved
 These hold for an arena of any size, after any series of calls, and whatever you write in your blocks.
 
-- **Live blocks never overlap.** Each is inside the arena, at a multiple of 8, and `bytes` lends exactly as many bytes as were last asked for.
+- **Live blocks never overlap.** Each is inside the arena, at a multiple of 8, and `bytes` lends exactly as many bytes as were last asked for, or as `allocate_up_to` returned.
 - **A block keeps its contents until it's released.** No allocation or release changes them, and nor does filling, resizing or reallocating another block. A block whose size changes keeps them up to the smaller size, even if it moves.
 - **Once everything is released, the arena is one free block,** and it then accepts any size up to its capacity less 8.
 - **No allocation, release, resize or reallocation takes more steps than its ceiling,** even if it's refused. The steps that it reports are the reads, writes and scans that it made through heap/counted.stet, and it never borrows the arena's bytes or makes new words to get around that count. Only `reallocate` may copy bytes of the arena, which takes no steps. Outside that file, code that copies, compares or swaps the list heads, the bitmaps or the map of live offsets without a step doesn't compile.
 - `allocate` refuses a size that's negative, or more than the capacity less 8, in 0 steps. Every `NoRoom` has the size as you gave it.
 - No other allocation is refused while a free block is 1/32 larger than the one that it needs, with its header. Nor is it refused while there's that much room between live blocks, allowing each its header and 16 bytes of padding. The same goes for reallocating a live block to a size of 0 or more.
+- `allocate_up_to` is refused exactly when the size is negative or there's no free block, and never gives more than you asked for. If `allocate` accepts the size, it gives that size, with the same offset and steps. If it gives less, that's all of a free block less its header, and no free block was 1/32 larger than that one. An empty arena gives as much of the size as fits in its capacity less 8.
 - A refused allocation, release, resize or reallocation leaves the arena exactly as it was.
 - A release is accepted exactly when its offset is live. It makes that offset stop being live, an allocation makes live an offset that wasn't, and neither changes whether any other is.
 - `resize` and `reallocate` fail with `NotLive` exactly when the offset isn't live, and that's exactly when `resize_limit` is none. They never accept a negative size.
 - `resize` accepts exactly the sizes from 0 to `resize_limit`, which is all the room up to the next live block's header or the end of the arena. So a shrink is always accepted. The block then takes what a new one would, the rest of its stretch is one free block unless it's under 16 bytes, and every offset is as live as it was.
 - `reallocate` accepts those sizes too, frees the rest of the stretch in the same way, and returns the same offset with 0 bytes copied. If it accepts any other, the block moves to an offset that wasn't live, `copied` is its old size, and its old offset is the only one that stops being live.
-- `new`, `allocate`, `release`, `resize`, `resize_limit`, `reallocate`, `is_live`, `bytes` and `survey` never panic, whatever numbers you pass, unless you give `new` a bad capacity.
-- `allocate`, `release`, `resize`, `resize_limit`, `reallocate` and `survey` always end, and all but the last never use the heap.
+- `new`, `allocate`, `allocate_up_to`, `release`, `resize`, `resize_limit`, `reallocate`, `is_live`, `bytes` and `survey` never panic, whatever numbers you pass, unless you give `new` a bad capacity.
+- `allocate`, `allocate_up_to`, `release`, `resize`, `resize_limit`, `reallocate` and `survey` always end, and all but the last never use the heap.
 - A survey's three totals of bytes add up to the capacity, and its largest free block is the largest.
 - Each block size falls in the class that covers it, and no class is wider than 8 bytes or 1/32 of its smallest size, whichever is more.
 
@@ -132,12 +139,13 @@ The claims are in flightalloc.stet and proved.stet. They rest on one invariant, 
 - No claim limits work that touches no bookkeeping, such as a loop of arithmetic, or the work of `resize_limit`, `is_live` and `bytes`. That's only tested, as below.
 - Of the flight, it's only proved that the survey that it keeps adds up to the arena's size.
 
-The build keeps about 45 bounds checks that the proofs show can't fail, and `stet add` lists them as unproved guards, along with the loop in `survey`. A program that writes to a block proves the package's invariant again, which adds about a minute to its first `stet prove`. It can then say `claim never panics` of its own calls. `must not panic` rejects calls that have those checks, such as `allocate`, `release`, `bytes` and `survey`, so use `must only panic explicitly` with that claim, as slow/importer.sh does.
+The build keeps about 50 bounds checks that the proofs show can't fail, and `stet add` lists them as unproved guards, along with the loop in `survey`. A program that writes to a block proves the package's invariant again, which adds about a minute to its first `stet prove`. It can then say `claim never panics` of its own calls. `must not panic` rejects calls that have those checks, such as `allocate`, `release`, `bytes` and `survey`, so use `must only panic explicitly` with that claim, as slow/importer.sh does.
 
 ## What's only tested
-- The machine code of `allocate`, `release`, `resize`, `resize_limit`, `is_live` and `bytes` has no loop and no call, and at most 500 instructions each. That of `reallocate` has no loop, at most 1,500 instructions, and one call, which copies. test/straight_line.sh reads it, for the machine that the test runs on.
+- The machine code of `allocate`, `allocate_up_to`, `release`, `resize`, `resize_limit`, `is_live` and `bytes` has no loop and no call, and at most 500 instructions each. That of `reallocate` has no loop, at most 1,500 instructions, and one call, which copies. test/straight_line.sh reads it, for the machine that the test runs on.
 - All four ceilings can be reached.
 - A block moves to just where `allocate` would put it.
+- Which block `allocate_up_to` settles for, of those within 1/32 of the largest.
 - A survey's counts of blocks, and how its bytes are divided among the three totals.
 - The flight notices damage to any of its blocks.
 - Each call gives the same offset, refusal and steps as the untuned allocator in tests/plain_arena.tests.

@@ -61,7 +61,7 @@ NotLive is Shown {
 pub data Survey {
   live_blocks: Int = 0,
   free_blocks: Int = 0,
-  // What the live blocks' owners asked for.
+  // What the live blocks' owners asked for, or got from `allocate_up_to`.
   requested_bytes: Int = 0,
   // The live blocks' headers and padding.
   overhead_bytes: Int = 0,
