@@ -36,7 +36,7 @@ While you edit one block you can't borrow another. To copy between two, go throu
 ## Settling for less
 `allocate_up_to` gives the block that `allocate` would. If `allocate` would refuse, it gives all of the largest free block that it can find, less the 8-byte header, so use the `size` that it returns. You can ask for more than the arena holds, up to the largest Int. It's only refused if the size is negative or no block is free. It's an allocation like any other, and its ceiling is `allocate_ceiling`.
 
-**The block that it finds is within 1/32 of the largest, but isn't always the largest.** It's the first in the list of the highest size class that has any, since no ceiling could cover a walk along that list. If blocks of 1,040 and then 1,024 bytes are released, a request for 2,000 gets 1,016, and so does one for 1,032.
+**The block that it finds is within 1/32 of the largest, but isn't always the largest.** It's the first in the list of the highest size class that has any, since no ceiling could cover a walk along that list. If blocks of 1,040 and then 1,024 bytes are released, a request for 2,000 gets 1,016, and so does one for 1,032. With free blocks of about 150,000 bytes, you can get up to 4,088 fewer than the largest would hold.
 
 ## Changing a block's size
 A block's *stretch* is the block, with its header and padding, plus the free block straight after it, if there is one. `resize` accepts any size from 0 to the stretch less 8, so a block can always shrink, even in a full arena. The rest of the stretch becomes one free block at once, or padding if it's under 16 bytes. The block keeps its contents up to the smaller size, and the bytes that it gains aren't cleared. Nothing is moved or copied, so the time doesn't depend on any size.
@@ -111,26 +111,33 @@ These hold for an arena of any size, after any series of calls, and whatever you
 
 - **Live blocks never overlap.** Each is inside the arena, at a multiple of 8, and `bytes` lends exactly as many bytes as were last asked for, or as `allocate_up_to` returned.
 - **A block keeps its contents until it's released.** No allocation or release changes them, and nor does filling, resizing or reallocating another block. A block whose size changes keeps them up to the smaller size, even if it moves.
-- **Once everything is released, the arena is one free block,** and it then accepts any size up to its capacity less 8.
-- **No allocation, release, resize or reallocation takes more steps than its ceiling,** even if it's refused. The steps that it reports are the reads, writes and scans that it made through heap/counted.stet, and it never borrows the arena's bytes or makes new words to get around that count. Only `reallocate` may copy bytes of the arena, which takes no steps. Outside that file, code that copies, compares or swaps the list heads, the bitmaps or the map of live offsets without a step doesn't compile.
-- `allocate` refuses a size that's negative, or more than the capacity less 8, in 0 steps. Every `NoRoom` has the size as you gave it.
-- No other allocation is refused while a free block is 1/32 larger than the one that it needs, with its header. Nor is it refused while there's that much room between live blocks, allowing each its header and 16 bytes of padding. The same goes for reallocating a live block to a size of 0 or more.
-- `allocate_up_to` is refused exactly when the size is negative or there's no free block, and never gives more than you asked for. If `allocate` accepts the size, it gives that size, with the same offset and steps. If it gives less, that's all of a free block less its header, and no free block was 1/32 larger than that one. An empty arena gives as much of the size as fits in its capacity less 8.
-- A refused allocation, release, resize or reallocation leaves the arena exactly as it was.
-- A release is accepted exactly when its offset is live. It makes that offset stop being live, an allocation makes live an offset that wasn't, and neither changes whether any other is.
-- `resize` and `reallocate` fail with `NotLive` exactly when the offset isn't live, and that's exactly when `resize_limit` is none. They never accept a negative size.
-- `resize` accepts exactly the sizes from 0 to `resize_limit`, which is all the room up to the next live block's header or the end of the arena. So a shrink is always accepted. The block then takes what a new one would, the rest of its stretch is one free block unless it's under 16 bytes, and every offset is as live as it was.
-- `reallocate` accepts those sizes too, frees the rest of the stretch in the same way, and returns the same offset with 0 bytes copied. If it accepts any other, the block moves to an offset that wasn't live, `copied` is its old size, and its old offset is the only one that stops being live.
-- `new`, `allocate`, `allocate_up_to`, `release`, `resize`, `resize_limit`, `reallocate`, `is_live`, `bytes` and `survey` never panic, whatever numbers you pass, unless you give `new` a bad capacity.
-- `allocate`, `allocate_up_to`, `release`, `resize`, `resize_limit`, `reallocate` and `survey` always end, and all but the last never use the heap.
-- A survey's three totals of bytes add up to the capacity, and its largest free block is the largest.
-- Each block size falls in the class that covers it, and no class is wider than 8 bytes or 1/32 of its smallest size, whichever is more.
+- **Once everything is released, the arena is one free block,** and it then accepts any size from 0 to its capacity less 8.
+- **No allocation, release, resize or reallocation takes more steps than its ceiling,** even if it's refused, and each reports the steps that it took. "Where the proofs stop" says what that count relies on.
+- **A refused call leaves the arena exactly as it was.** Every `NoRoom` has the size as you gave it.
+- **No call panics,** whatever numbers you pass, once `new` has made the arena.
+- An allocation, release, resize or reallocation always ends, and never uses the system's heap. The same goes for `resize_limit`.
+- `survey` always ends. Its three totals of bytes add up to the capacity, and it reports the true size of the largest free block.
 
-The claims are in flightalloc.stet and proved.stet. They rest on one invariant, which is in heap/invariant.stet.
+Allocating and releasing:
+- `allocate` refuses a size that's negative, or more than the capacity less 8, in 0 steps.
+- It accepts any other size while a free block is 1/32 larger than the block that it needs, counting the header and padding. It also does so while there's that much room between live blocks, allowing each its header and 16 bytes of padding. A closer fit may be refused.
+- `allocate_up_to` is refused exactly when the size is negative or there's no free block. If `allocate` would accept the size, it gives that size, with the same offset and steps.
+- It never gives more than you asked for. If it gives less, that's all of a free block less its header, and no free block was 1/32 larger than that one. An empty arena gives your size or its capacity less 8, whichever is smaller.
+- An allocation returns an offset that wasn't live, and makes it live. A release is accepted exactly when its offset is live, and makes it stop being live. Neither changes whether any other offset is.
+- Each block size falls in the size class that covers it. No class is wider than 8 bytes or 1/32 of its smallest size, whichever is more.
+
+Changing a block's size:
+- `resize` and `reallocate` fail with `NotLive`, and `resize_limit` is none, exactly when the offset isn't live. A negative size is never accepted.
+- `resize` accepts exactly the sizes from 0 to `resize_limit`, which is all the room up to the next live block's header or the end of the arena. So a shrink is always accepted. What the block doesn't need of that room becomes one free block, unless it's under 16 bytes. The same offsets stay live.
+- `reallocate` does the same with those sizes, and returns the same offset with 0 bytes copied. If it accepts a larger size, the block moves to an offset that wasn't live, `copied` is its old size, and its old offset is the only one that stops being live.
+- A move has the same 1/32 promise as `allocate`. The room that the block itself takes doesn't count as free.
+
+The claims are in flightalloc.stet and proved.stet, and those about size classes are in heap/size_class.stet. They rest on one invariant, which is in heap/invariant.stet.
 
 ### Where the proofs stop
-- A bad capacity is checked at run time, where you make the call, and panics. So does an index outside the bytes that you were lent. `new` can also run out of memory.
-- The count of steps covers the accesses that `steps_taken` lists in heap/counted.stet. These ways around it remain, though the code uses none of them:
+- `new` panics if you give it a bad capacity, and it can run out of memory. It's proved not to panic otherwise. An index outside the bytes that you were lent panics too.
+- The proofs count a step for each call of the accesses that `steps_taken` lists in heap/counted.stet. Outside that file, the compiler rejects code that copies, compares or swaps bookkeeping, makes new words of it, or borrows the arena's bytes during a counted call. Only `reallocate` may copy the arena's bytes, which takes no steps. These ways around the count remain, though the code uses none of them:
+  - a listed access that does more than its one read, write or scan
   - a new function in that file that reaches a word, and isn't in that list
   - a second copy of bytes in `Blocks.copy_contents`, which is what `reallocate` moves contents with
   - bookkeeping that's kept in a plain field, or a scan or a table lookup that's made without the `Meter`
