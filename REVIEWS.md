@@ -24,3 +24,20 @@ These could hurt a caller too, but your earlier tickets settled them. Each behav
 - README.md's example, and its two reports of the flight, which match.
 - About 80 flights, with and without `--resize`. They had arenas from the smallest to the largest, extreme seeds, and lengths of 1 to 20,000 seconds. All kept their promises, and bad options exit with 2.
 - Each thing that README.md calls proved, against its claims. `stet prove --list-claims -v` calls some claims "weak", as if a `release` that did nothing would pass. I tried that `release`, and the prover refused it.
+
+## 2027-01-06, at 0b7e4f4
+**No bug found.** This review looked where the one above didn't. The code is the same, so that one's questions for the owner still stand.
+
+### One blemish
+From a billion allocations on, the flight's table runs a label into its count. `flight --seconds 62000`, which is 17 simulated hours, prints `allocated1,003,553,725`, with no space. It can still be read, so I didn't count it as a bug, but a script that splits the row at spaces would misread it.
+
+### What I tried
+- Every layout of blocks and order of free lists that an arena of 16 to 112 bytes can reach, which is 6,134 states. In each I tried all five calls that change an arena, with every size from -1 to the capacity, and with offsets that aren't live. I also tried every series of up to seven calls in 3,152 bytes, with seven sizes chosen so that unequal blocks share a class. In all 8.8 million cases, the answer and the survey matched a new model, every byte of every live block was kept, no call passed its ceiling, and the emptied arena accepted its capacity less 8.
+- Those cases in four builds: optimized, `--dev`, JavaScript and WebAssembly. All gave the same answers, and the same checksum of their steps.
+- Moving a block of nearly 2 GiB, both up and down the largest arena, and checking every byte. I also filled that arena with 268,435,455 empty blocks, released every other one and then the rest, and surveyed it at each stage.
+- Four cores sharing an arena of 2,048 bytes through a `locked port`, for two million rounds of taking, growing and releasing a block. None was damaged, and the arena ended as one free block.
+- NOTES.md's rule that no call is the first to touch a page. I counted page faults while filling arenas of 16 bytes to 4 GiB. There was one, in the first 64 KiB run, and none in three more runs of that size or at any other size.
+- 28 small programs that use the package oddly. They write past a block, replace or swap its lent bytes, release it partway through a write, reach for private parts, or copy an arena through a list, an array, a record or `Frozen`. Each misuse is rejected by the compiler, or panics at the caller's own line. Arenas that are swapped or kept in a Map work.
+- Three flights of 60 seconds, in a copy that printed each call. I worked out the table of steps, the bytes copied, the space reached, in use and wasted, and the fullest survey's bytes in use again from those calls. All matched the committed program's reports.
+- A flight of 24 hours with `--resize`, which made 2.8 billion requests and kept its promises.
+- What the gate doesn't run: slow/importer.sh and `stet release` pass, and the demo and both benchmarks run to the end.
