@@ -13,7 +13,7 @@
 7. Releasing, resizing or reallocating an offset that isn't a live block's is refused with `NotLive`, whatever the size, and harms nothing.
 8. Once I have an arena, no number that I pass to one of its calls stops my program. `new` only stops it for a bad capacity, or if memory runs out.
 9. A negative size is always refused, and leaves the arena exactly as it was.
-10. The steps that a call reports include every word of bookkeeping that it read or wrote. Copying a block's contents costs none.
+10. The steps that a call reports include every read, write and scan of bookkeeping that it made. Each step is just one of those, or one table lookup. Copying a block's contents costs none.
 11. `resize` accepts a size exactly when it's from 0 to `resize_limit`, which is the block's stretch less 8. The stretch is the block, with its header and padding, plus any free block straight after it. So a shrink is always accepted.
 12. `resize` never moves or copies contents. `reallocate` only moves a block that `resize` would refuse, to where `allocate` would put it with the old block still live, and then releases the old offset.
 13. `allocate_up_to` never refuses me a size of 0 or more while the arena has a free block.

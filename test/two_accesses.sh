@@ -76,6 +76,7 @@ catches "$(inside Meter.lowest_bit) s/require .*/require bits.leading_zeros() < 
 catches "$(inside Meter.look_up) s/require .*/& and table[index] != 99/"
 catches "$(inside Meter.highest_bit) s/bits: u32/&, _lowest: Int = u32(8).trailing_zeros()/"
 catches "$(inside Memory.store) s/^  }/&\n  _ = @bytes.load_le32(at)/"
+catches "$(inside Word.set) s/^  @value/  claim = @value\n&/"
 catches 's/type Word { value: u32 }/& where value != 99/'
 catches 's/type WordArray<n> .*/&\n  where values[0] != 99/'
 catches 's/{ @values.size }/{ if @values.has(99) { 0 } else { @values.size } }/'
