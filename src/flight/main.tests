@@ -1,3 +1,6 @@
+import flightalloc { Survey }
+import ./recorder { Record }
+
 test "a broken promise fails the flight" {
   var outcome = mission.fly(100, 4096, 1)
   expect kept_its_promises(outcome)
@@ -24,4 +27,65 @@ test cost_row {
 test space_row {
   "wasted", 1000, 8000 => "wasted                           1,000   12.5%"
   "wasted", 0, 0       => "wasted                               0       -"
+}
+
+// The lines that this part of the report prints.
+fn printed_by(print: fn()) -> List<Text> {
+  before = Console.print.calls.size
+  print()
+  Console.print.calls[before..].flat_map(call => call.args.t.lines().map(line => "{line}"))
+}
+
+fn outcome_of(record: Record) -> Outcome {
+  Outcome { record, damaged_blocks: 0, furthest_off_route: 0.0, at_end: Survey {} }
+}
+
+// The table of steps, from its heading to its last row.
+fn steps_table(record: Record, resize: Bool) -> Text {
+  lines = printed_by(() => print_costs(Options { resize }, outcome_of(record)))
+  lines[3..lines.size - if resize { 1 } else { 0 }].join("\n")
+}
+
+fn record_of_pairs(calls: Int) -> Record {
+  Record {
+    allocations: Costs { calls, steps: calls * 27 / 2, worst: 31 },
+    releases: Costs { calls, steps: calls * 14, worst: 32 },
+    fullest: Survey {},
+  }
+}
+
+test "the column of calls keeps its width while every count fits" {
+  expect steps_table(record_of_pairs(999_999_999), resize: false) == """
+    Steps            calls   mean  worst  ceiling
+    allocated  999,999,999   13.5     31       31
+    refused              0      -      -       31
+    released   999,999,999   14.0     32       32
+    """
+}
+
+test "the column of calls widens for a flight of 62,000 seconds" {
+  expect steps_table(record_of_pairs(1_003_553_725), resize: false) == """
+    Steps             calls   mean  worst  ceiling
+    allocated 1,003,553,725   13.5     31       31
+    refused               0      -      -       31
+    released  1,003,553,725   14.0     32       32
+    """
+}
+
+test "the column of calls widens for the tightest row, which needn't have the largest count" {
+  record = Record {
+    ..record_of_pairs(19_000_000_000),
+    refusals: Costs { calls: 450, steps: 1800, worst: 5 },
+    resizes: Costs { calls: 17_000_000, steps: 385_900_000, worst: 24 },
+    reallocations: Costs { calls: 1_000_000_000, steps: 41_200_000_000, worst: 63 },
+  }
+
+  expect steps_table(record, resize: true) == """
+    Steps               calls   mean  worst  ceiling
+    allocated  19,000,000,000   13.5     31       31
+    refused               450    4.0      5       31
+    released   19,000,000,000   14.0     32       32
+    resized        17,000,000   22.7     24       24
+    reallocated 1,000,000,000   41.2     63       67
+    """
 }
