@@ -89,3 +89,61 @@ test "the column of calls widens for the tightest row, which needn't have the la
     reallocated 1,000,000,000   41.2     63       67
     """
 }
+
+// A generated Int is seldom of a middling length, so the tests below draw each number's length.
+type Digits = Int where 0 <= it <= 18
+
+fn nines(digits: Digits) -> Int { 10.pow(digits) - 1 }
+
+data DrawnCosts { calls: Digits, steps: Digits, worst: Digits }
+
+fn DrawnCosts.costs(self) -> Costs {
+  Costs { calls: nines(@calls), steps: nines(@steps), worst: nines(@worst) }
+}
+
+fn record_of(drawn: [DrawnCosts; 5]) -> Record {
+  Record {
+    allocations: drawn[0].costs(),
+    refusals: drawn[1].costs(),
+    releases: drawn[2].costs(),
+    resizes: drawn[3].costs(),
+    reallocations: drawn[4].costs(),
+    fullest: Survey {},
+  }
+}
+
+test "every row of steps splits into its five fields" (drawn: [DrawnCosts; 5], resize: Bool) {
+  for row in steps_table(record_of(drawn), resize).lines() { expect row.words().count() == 5 }
+}
+
+test "the counts line up, with no more width than they need" (
+  drawn: [DrawnCosts; 5],
+  resize: Bool,
+) {
+  text = steps_table(record_of(drawn), resize)
+  lines = text.lines()
+  (heading, rows) = (lines[0], lines[1..])
+  end = (try heading.find_bytes("calls")) + "calls".size
+  for at, row in rows {
+    expect row[..end].ends_with(" {nines(drawn[at].calls).with_commas()}") and row[end] == ' '
+  }
+
+  expect end == 22 or (end > 22 and rows.any(row => row[..end].count(" ") == 1))
+}
+
+test "every row of space splits into its label and two numbers" (drawn: [Digits; 6]) {
+  fullest = Survey {
+    requested_bytes: nines(drawn[0]),
+    overhead_bytes: nines(drawn[1]),
+    free_bytes: nines(drawn[2]),
+    largest_free_block: nines(drawn[3]),
+  }
+
+  record = Record { peak_bytes: nines(drawn[4]), high_water: nines(drawn[5]), fullest }
+  lines = printed_by(() => print_space(outcome_of(record)))
+  rows = lines.filter(line => not line.is_empty() and not line.starts_with("Space "))
+  expect rows.size == 7
+  for row in rows {
+    expect row.words().filter(word => not word.bytes.any(byte => byte.is_letter())).size == 2
+  }
+}
