@@ -17,6 +17,7 @@
 11. `resize` accepts a size exactly when it's from 0 to `resize_limit`, which is the block's stretch less 8. The stretch is the block, with its header and padding, plus any free block straight after it. So a shrink is always accepted.
 12. `resize` never moves or copies contents. `reallocate` only moves a block that `resize` would refuse, to where `allocate` would put it with the old block still live, and then releases the old offset.
 13. `allocate_up_to` never refuses me a size of 0 or more while the arena has a free block.
+14. In the flight's report, no two fields of a row ever touch, however large the numbers are.
 
 ## Other rules
 - No list is ever walked. So within rule 5, a request may be refused while a block that only just fits is free, even because of a release: 1,032 bytes fit a lone free block of 1,040, and are refused once one of 1,024 has been released too.
@@ -30,5 +31,6 @@
 - An arena can't be copied. All of its memory is written when it's made, so that no later call is the first to touch a page.
 - The flight's "requests" are its allocations, refusals, releases, resizes and reallocations together. Its "wasted" space is the furthest byte that any block reached, less the most bytes that were in use at once. It surveys the arena four times a simulated second.
 - With `--resize`, a camera frame is in use at its full 160,000 bytes until it's trimmed, and a block that moves counts once, at its new size. The row "refused" is only for allocations. A map block whose doubling is refused isn't tried again, and one that's short of halfway when the flight ends is released as it is.
+- Only the report's column of calls widens, and only for the rows that are printed. Any other number that's too wide for its column pushes the rest of its own row to the right.
 - In the flight, a task that's refused a block does without it, and the motors stay as they were if a reading is refused.
 - The flight exits with 1 if a call passed its ceiling, a block was damaged, or the arena didn't end as one free block. Refusals alone don't fail it. A bad option exits with 2.

@@ -93,7 +93,7 @@ This flies a simulated quadcopter for 20 minutes at 1,000 ticks a second. Its au
     Damaged blocks: 0
     After the flight: 0 live blocks, 1 free block
 
-`--seconds`, `--arena` and `--seed` change the flight. Try `tmp/flight --arena 2500000` to see requests refused.
+`--seconds`, `--arena` and `--seed` change the flight. Try `tmp/flight --arena 2500000` to see requests refused. A space always separates the fields of a row. If a count would touch its label, as in a flight of 62,000 seconds, the whole column of calls widens by just enough.
 
 With `--resize`, each camera frame is taken at 160,000 bytes, filled, and trimmed to its size by `resize`. Each map block is doubled by `reallocate` halfway through its life, or stays as it is if that's refused. The table of steps then ends with these lines, whose rows include the calls that were refused:
 
@@ -155,6 +155,7 @@ The build keeps about 50 bounds checks that the proofs show can't fail, and `ste
 - Which block `allocate_up_to` settles for, of those within 1/32 of the largest.
 - A survey's counts of blocks, and how its bytes are divided among the three totals.
 - The flight notices damage to any of its blocks.
+- No two fields of a row in the flight's report touch, and its counts of calls line up.
 - Each call gives the same offset, refusal and steps as the untuned allocator in tests/plain_arena.tests.
 
 tests/model.tests makes generated series of calls on both the arena and a plain list of blocks, in arenas of up to 4 MiB and with blocks of up to 1 MiB. It also tries the 1/32 limit at its edge, for blocks of 256 bytes to 2 MiB. tests/same_answers.tests makes the comparison with the untuned allocator. test/uncounted.sh plants uncounted accesses in a copy of the package, and expects the compiler to reject each. test/two_accesses.sh plants extra work in every counted access, and expects heap/counted.tests to catch it. The other scripts in test/ compare the whole flight with its saved report, and work at the top of the largest arena, which takes 4 GiB of memory.

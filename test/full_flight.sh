@@ -1,6 +1,6 @@
 #!/bin/sh
 # Runs the built flight at its full size. It exits with 1 if the allocator breaks a promise.
-# The two saved reports are the untuned program's.
+# The saved reports without --resize are the untuned program's.
 set -e
 
 report=$("$PROGRAM")
@@ -29,6 +29,7 @@ echo "$report" | tr -d , | awk '
   /^Made/ { requests = $2 }
   /^(allocated|refused|released|resized|reallocated) / { calls += $2 }
   END { exit calls != requests }'
+echo "$report" | diff test/resizing_flight.txt -
 
 report=$("$PROGRAM" --resize --arena 1000000 --seconds 300)
 echo "$report" | grep -q '^refused  *[1-9]'

@@ -58,27 +58,43 @@ fn print_costs(options: Options, outcome: Outcome) {
   Console.print(
     "Made {requests.with_commas()} requests of an arena of {options.arena.with_commas()} bytes."
   )
-  Console.print("\nSteps            calls   mean  worst  ceiling")
-  Console.print(cost_row("allocated", record.allocations, allocate_ceiling))
-  Console.print(cost_row("refused", record.refusals, allocate_ceiling))
-  Console.print(cost_row("released", record.releases, release_ceiling))
+
+  var rows: List<(Str, Costs, Int)> = [
+    ("allocated", record.allocations, allocate_ceiling),
+    ("refused", record.refusals, allocate_ceiling),
+    ("released", record.releases, release_ceiling),
+  ]
   if options.resize {
-    Console.print(cost_row("resized", record.resizes, resize_ceiling))
-    Console.print(cost_row("reallocated", record.reallocations, reallocate_ceiling))
+    rows.push(("resized", record.resizes, resize_ceiling))
+    rows.push(("reallocated", record.reallocations, reallocate_ceiling))
+  }
+
+  // The labels and the counts share this width, so a short label leaves room for a longer count.
+  var width = 22
+  for (name, costs, _) in rows {
+    width = max(width, name.size + 1 + costs.calls.with_commas().size)
+  }
+
+  Console.print("\n{"Steps".pad_end(width - "calls".size)}calls   mean  worst  ceiling")
+  for (name, costs, ceiling) in rows { Console.print(cost_row(name, costs, ceiling, width)) }
+  if options.resize {
     Console.print("Bytes copied: {record.copied_bytes.with_commas()}")
   }
 }
 
-fn cost_row(name: Str, costs: Costs, ceiling: Int) -> Text {
+// `width` is that of the label and the count together.
+fn cost_row(name: Str, costs: Costs, ceiling: Int, width: Int) -> Text {
   mean = if costs.calls == 0 { "-" } else { (F64(costs.steps) / F64(costs.calls)).to_fixed(1) }
   worst = if costs.calls == 0 { "-" } else { "{costs.worst}" }
-  label = name.pad_end(9)
-  label
-    + costs.calls.with_commas().pad_start(22 - label.size)
-    + mean.pad_start(7)
-    + worst.pad_start(7)
-    + "{ceiling}".pad_start(9)
+  name
+    + field(costs.calls.with_commas(), width - name.size)
+    + field(mean, 7)
+    + field(worst, 7)
+    + field("{ceiling}", 9)
 }
+
+// Aligns text to the right. It always starts with a space, even if that takes it past `width`.
+fn field(text: Str, width: Int) -> Text { " {text}".pad_start(width) }
 
 fn print_space(outcome: Outcome) {
   record = outcome.record
@@ -100,5 +116,5 @@ fn print_space(outcome: Outcome) {
 
 fn space_row(name: Str, bytes: Int, whole: Int) -> Text {
   share = if whole == 0 { "-" } else { "{(100.0 * F64(bytes) / F64(whole)).to_fixed(1)}%" }
-  name.pad_end(24) + bytes.with_commas().pad_start(14) + share.pad_start(8)
+  name.pad_end(24) + field(bytes.with_commas(), 14) + field(share, 8)
 }

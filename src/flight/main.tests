@@ -19,9 +19,9 @@ test "a broken promise fails the flight" {
 }
 
 test cost_row {
-  "released", Costs { calls: 1000, steps: 14_500, worst: 30 }, 32 => "released         1,000   14.5     30       32"
-  "reallocated", Costs { calls: 1000, steps: 40_500, worst: 66 }, 67 => "reallocated      1,000   40.5     66       67"
-  "refused", Costs {}, 31                                         => "refused              0      -      -       31"
+  "released", Costs { calls: 1000, steps: 14_500, worst: 30 }, 32, 22 => "released         1,000   14.5     30       32"
+  "reallocated", Costs { calls: 1000, steps: 40_500, worst: 66 }, 67, 22 => "reallocated      1,000   40.5     66       67"
+  "refused", Costs {}, 31, 22                                         => "refused              0      -      -       31"
 }
 
 test space_row {
