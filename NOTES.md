@@ -1,7 +1,7 @@
 # Notes
 
 ## Open questions
-- Is a block within 1/32 of the largest close enough for `allocate_up_to`? Its ticket asks for the largest free block. But a size class's list isn't sorted, so finding that one means walking a list of any length, which rule 3 and SPEC.md rule out, and sorting the lists would change the old calls' steps. So it takes the first block of the highest class that has any. That's the largest, unless a smaller block of the same class became free after it, which takes two of 512 bytes or more. If blocks of 1,040 and then 1,024 are released, a request for 2,000 gets 1,016 bytes, and not 1,032. The ceiling has room to look at a few more blocks, but that's still a walk, and would only help when the list is short.
+None.
 
 ## Rules that must always hold
 1. No two live blocks overlap, and each is inside the arena and as large as I asked. One from `allocate_up_to` lends exactly the size that the call returned, which is never more than I asked for.
@@ -22,6 +22,7 @@
 ## Other rules
 - No list is ever walked. So within rule 5, a request may be refused while a block that only just fits is free, even because of a release: 1,032 bytes fit a lone free block of 1,040, and are refused once one of 1,024 has been released too.
 - `allocate_up_to` gives the block that `allocate` would, in the same steps. If `allocate` would refuse a size of 0 or more, it gives all of one free block, less its header, and no free block is 1/32 larger than that one.
+- A block within 1/32 of the largest is close enough for `allocate_up_to`, even where that cuts a frame that another free block would have held whole. It takes the first block of the highest size class that has any, and walks no list, however short, since the ceiling matters more than those bytes. So if blocks that lent 160,000 and then 159,736 bytes are released, a request for 160,000 gets 159,736.
 - A block is named by its offset alone, and there are no handles. A stale offset, or another arena's, releases or resizes whichever live block has that offset now.
 - A request for 0 bytes gets a block of its own, with no bytes.
 - A new block's bytes aren't cleared, and nor are those that a block gains. They may hold what an earlier block did.

@@ -451,7 +451,7 @@ test "a frame that got less than it asked for can be filled and trimmed" {
   expect_one_block_after_releasing(edit arena, [8, 150_016])
 }
 
-// The holes share a class, and the largest is last in its list. See the question in NOTES.md.
+// The holes share a class, and the largest is last in its list.
 test "allocate_up_to walks no list to find a hole that's slightly larger" {
   (count, size) = (each(1, 100), each(1024, 1032))
   var arena = Arena.new(1056 + count * 1040), holes = List<Int>()
@@ -464,6 +464,17 @@ test "allocate_up_to walks no list to find a hole that's slightly larger" {
   expect arena.allocate_up_to(size)
     == SizedAllocation { offset: holes[count], size: 1016, steps: 20 }
   expect arena.survey().largest_free_block == 1040
+}
+
+test "allocate_up_to takes the hole that was released last, even if that cuts a frame" {
+  (releases, expected) = each(
+    ([8, 160_032], SizedAllocation { offset: 160_032, size: 159_736, steps: 20 }),
+    ([160_032, 8], SizedAllocation { offset: 8, size: 160_000, steps: 12 }),
+  )
+  var arena = Arena.new(319_784)
+  expect allocate_all(edit arena, [160_000, 8, 159_736, 8]) == [8, 160_016, 160_032, 319_776]
+  for offset in releases { _ = arena.release(offset) }
+  expect arena.allocate_up_to(160_000) == expected
 }
 
 test "allocate_up_to can reach the ceiling of an allocation" {
