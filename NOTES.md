@@ -1,29 +1,22 @@
 # Notes
 
-## Open questions
-None.
-
 ## Rules that must always hold
 1. No two live blocks overlap, and each is inside the arena and as large as I asked. One from `allocate_up_to` lends exactly the size that the call returned, which is never more than I asked for.
 2. What I put in a block stays there until I release it, or cut it off by shrinking the block. Changing a block's size keeps its contents up to the smaller size, even if it moves, and never changes another live block.
 3. No allocation, release, resize or reallocation takes more steps than its published ceiling, even one that's refused. `allocate_up_to` is an allocation, so its ceiling is `allocate_ceiling`.
-4. A request that's refused leaves the arena exactly as it was. After a refused resize or reallocation, my block is live and intact.
-5. `allocate` and `reallocate` never refuse me a size of 0 or more while a free block is 1/32 larger than the one that I need.
-6. Once I've released everything, the arena is one free block again.
-7. Releasing, resizing or reallocating an offset that isn't a live block's is refused with `NotLive`, whatever the size, and harms nothing.
+4. The steps that a call reports include every read, write and scan of bookkeeping that it made. Each step is just one of those, or one table lookup. Copying a block's contents costs none.
+5. A request that's refused leaves the arena exactly as it was, so a block that I tried to resize or reallocate is still live and intact. A negative size is always refused. So is releasing, resizing or reallocating an offset that isn't a live block's, which fails with `NotLive` whatever the size.
+6. I'm never refused a size of 0 or more by `allocate` or `reallocate` while a free block is 1/32 larger than the one that I need, or by `allocate_up_to` while the arena has any free block.
+7. Once I've released everything, the arena is one free block again.
 8. Once I have an arena, no number that I pass to one of its calls stops my program. `new` only stops it for a bad capacity, or if memory runs out.
-9. A negative size is always refused, and leaves the arena exactly as it was.
-10. The steps that a call reports include every read, write and scan of bookkeeping that it made. Each step is just one of those, or one table lookup. Copying a block's contents costs none.
-11. `resize` accepts a size exactly when it's from 0 to `resize_limit`, which is the block's stretch less 8. The stretch is the block, with its header and padding, plus any free block straight after it. So a shrink is always accepted.
-12. `resize` never moves or copies contents. `reallocate` only moves a block that `resize` would refuse, to where `allocate` would put it with the old block still live, and then releases the old offset.
-13. `allocate_up_to` never refuses me a size of 0 or more while the arena has a free block.
-14. In the flight's report, no two fields of a row ever touch, however large the numbers are.
+9. `resize` accepts a size exactly when it's from 0 to `resize_limit`, which is the block's stretch less 8. The stretch is the block, with its header and padding, plus any free block straight after it. So a shrink is always accepted.
+10. `resize` never moves or copies contents. `reallocate` only moves a block that `resize` would refuse, to where `allocate` would put it with the old block still live, and then releases the old offset.
+11. In the flight's report, no two fields of a row ever touch, however large the numbers are.
 
 ## Other rules
-- No list is ever walked. So within rule 5, a request may be refused while a block that only just fits is free, even because of a release: 1,032 bytes fit a lone free block of 1,040, and are refused once one of 1,024 has been released too.
-- `allocate_up_to` gives the block that `allocate` would, in the same steps. If `allocate` would refuse a size of 0 or more, it gives all of one free block, less its header, and no free block is 1/32 larger than that one.
-- A block within 1/32 of the largest is close enough for `allocate_up_to`, even where that cuts a frame that another free block would have held whole. It takes the first block of the highest size class that has any, and walks no list, however short, since the ceiling matters more than those bytes. So if blocks that lent 160,000 and then 159,736 bytes are released, a request for 160,000 gets 159,736.
-- A block is named by its offset alone, and there are no handles. A stale offset, or another arena's, releases or resizes whichever live block has that offset now.
+- No list is ever walked. So within rule 6, a request may be refused while a block that only just fits is free, even because of a release: 1,032 bytes fit a lone free block of 1,040, and are refused once one of 1,024 has been released too.
+- `allocate_up_to` gives the block that `allocate` would, in the same steps, and where it has to settle for less, a block within 1/32 of the largest is close enough. It walks no list, however short, even if that cuts a frame that another free block would have held whole. So if blocks that lent 160,000 and then 159,736 bytes are released, a request for 160,000 gets 159,736.
+- A stale offset, or another arena's, releases or resizes whichever live block has that offset now.
 - A request for 0 bytes gets a block of its own, with no bytes.
 - A new block's bytes aren't cleared, and nor are those that a block gains. They may hold what an earlier block did.
 - A block isn't split if less than 16 bytes would be left, so it can have 8 more bytes of padding.
