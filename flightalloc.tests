@@ -483,3 +483,62 @@ test "allocate_up_to can reach the ceiling of an allocation" {
   _ = arena.release(8)
   expect arena.allocate_up_to(1024).steps == allocate_ceiling
 }
+
+test "a block that took the last 8 bytes as padding can grow into them, or free them" {
+  var arena = Arena.new(40)
+  expect arena.allocate(24) == Allocation { offset: 8, steps: 16 }
+  expect arena.survey() == Survey { live_blocks: 1, requested_bytes: 24, overhead_bytes: 16 }
+  expect arena.resize_limit(8) == 32
+  expect arena.resize(8, 32) == 4
+  expect arena.resize(8, 33) fails NoRoom { size: 33, steps: 2 }
+  expect arena.resize(8, 16) == 15
+  expect free_space(arena) == (1, 16)
+}
+
+test "a resize tells the next live block whether it follows a free one" {
+  var arena = Arena.new(96)
+  expect allocate_all(edit arena, [24, 24, 24]) == [8, 40, 72]
+  expect arena.resize(8, 8) == 18
+  expect arena.release(40) == 25
+  expect free_space(arena) == (1, 48)
+  expect arena.resize(8, 56) == 15
+  expect free_space(arena) == (0, 0)
+  expect arena.release(72) == 14
+  expect free_space(arena) == (1, 32)
+}
+
+test "a release reads the live map for any offset that has a bit in it" {
+  var arena = Arena.new(64)
+  expect arena.allocate(8).offset == 8
+  (offset, steps) = each((0, 1), (56, 1), (64, 1), (248, 1), (-8, 0), (12, 0), (256, 0))
+  expect arena.release(offset) fails NotLive { offset: offset, steps: steps }
+}
+
+test "a change of size only reads the live map for an offset that a block could have" {
+  var arena = Arena.new(64)
+  expect arena.allocate(8).offset == 8
+  (offset, steps) = each((56, 1), (0, 0), (64, 0))
+  expect arena.resize(offset, 0) fails NotLive { offset: offset, steps: steps }
+  expect arena.reallocate(offset, 0) fails NotLive { offset: offset, steps: steps }
+}
+
+test "an empty block can move, and nothing is copied" {
+  var arena = Arena.new(64)
+  expect allocate_all(edit arena, [0, 0]) == [8, 24]
+  expect arena.reallocate(8, 9) == Reallocation { offset: 40, steps: 36, copied: 0 }
+  expect not arena.is_live(8) and arena.resize_limit(40) == 24
+}
+
+test "the offset that a block moved from resizes the block that has it now" {
+  var arena = Arena.new(256)
+  expect allocate_all(edit arena, [5, 8]) == [8, 24]
+  expect arena.reallocate(8, 40).offset == 40
+  expect arena.allocate(8).offset == 8
+  _ = arena.resize(8, 0)
+  expect arena.bytes(8)?.size == 0 and arena.bytes(40)?.size == 40
+}
+
+test "a capacity is a multiple of 8, from 16 to just under 4 GiB" {
+  for good in [16, 24, 4_294_967_288] { expect Capacity.of(good) == good }
+  for bad in [-16, 0, 8, 20, 4_294_967_296] { expect Capacity.of(bad) is none }
+}

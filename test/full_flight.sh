@@ -34,6 +34,12 @@ echo "$report" | diff test/resizing_flight.txt -
 report=$("$PROGRAM" --resize --arena 1000000 --seconds 300)
 echo "$report" | grep -q '^refused  *[1-9]'
 
-status=0
-"$PROGRAM" --arena 17 2>/dev/null || status=$?
-test "$status" -eq 2
+# This one both trims frames and is refused blocks.
+report=$("$PROGRAM" --resize --arena 3000000 --seconds 120 --seed 3)
+echo "$report" | diff test/cramped_resizing_flight.txt -
+
+for bad in '--arena 17' '--arena 8' '--arena 4294967296' '--seconds 0'; do
+  status=0
+  "$PROGRAM" $bad 2>/dev/null || status=$?
+  test "$status" -eq 2
+done
