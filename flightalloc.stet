@@ -3,7 +3,7 @@
 
 pub module
 
-part proofs/arena
+part proofs/arena, proofs/counted_calls
 
 import ./heap/blocks {
   Blocks, bytes_are_kept, first_block_is_at_zero, gap_is_in_a_free_block, read_block, start_alike,
@@ -143,15 +143,6 @@ pub inline fn Arena.allocate(edit self, size: Int) -> Allocation fails NoRoom {
   claim never allocates
   claim never frees
 
-  // These would reach the bookkeeping without taking a step.
-  claim never uses counted.size_of_loan
-  claim never uses Memory.copy_contents
-  claim never uses Word.new
-  claim never uses WordArray.new
-  claim never uses WordList.new
-  claim never uses Memory.new
-  claim never uses Meter.new except [start_count]
-
   var meter = start_count()
   proof facts_about_room(self)
   if size < 0 or size > @capacity() - header_size { fail NoRoom { size, steps: meter.steps } }
@@ -220,15 +211,6 @@ pub inline fn Arena.allocate_up_to(edit self, size: Int) -> SizedAllocation fail
   claim never allocates
   claim never frees
 
-  // These would reach the bookkeeping without taking a step.
-  claim never uses counted.size_of_loan
-  claim never uses Memory.copy_contents
-  claim never uses Word.new
-  claim never uses WordArray.new
-  claim never uses WordList.new
-  claim never uses Memory.new
-  claim never uses Meter.new except [start_count]
-
   block = @allocate(size) catch refusal {
     if size < 0 { fail refusal }
     return @allocate_less(size, refusal.steps)
@@ -283,15 +265,6 @@ pub inline fn Arena.release(edit self, offset: Int) -> Int fails NotLive {
   claim never allocates
   claim never frees
 
-  // These would reach the bookkeeping without taking a step.
-  claim never uses counted.size_of_loan
-  claim never uses Memory.copy_contents
-  claim never uses Word.new
-  claim never uses WordArray.new
-  claim never uses WordList.new
-  claim never uses Memory.new
-  claim never uses Meter.new except [start_count]
-
   var meter = start_count()
   if not @live.remove(offset, edit meter) { fail NotLive { offset, steps: meter.steps } }
   @blocks.give_back(block_at(offset), edit meter)
@@ -338,15 +311,6 @@ pub inline fn Arena.resize(edit self, offset: Int, size: Int) -> Int fails NotLi
   claim terminates
   claim never allocates
   claim never frees
-
-  // These would reach the bookkeeping without taking a step.
-  claim never uses counted.size_of_loan
-  claim never uses Memory.copy_contents
-  claim never uses Word.new
-  claim never uses WordArray.new
-  claim never uses WordList.new
-  claim never uses Memory.new
-  claim never uses Meter.new except [start_count]
 
   var meter = start_count()
   if not @check_live(offset, edit meter) { fail NotLive { offset, steps: meter.steps } }
@@ -448,15 +412,6 @@ pub fn Arena.reallocate(edit self, offset: Int, size: Int) -> Reallocation fails
   claim terminates
   claim never allocates
   claim never frees
-
-  // These would reach the bookkeeping without taking a step.
-  claim never uses counted.size_of_loan
-  claim never uses Memory.copy_contents except [Blocks.copy_contents]
-  claim never uses Word.new
-  claim never uses WordArray.new
-  claim never uses WordList.new
-  claim never uses Memory.new
-  claim never uses Meter.new except [start_count]
 
   steps = @resize(offset, size) catch NoRoom(refusal) { return @move(offset, size, refusal.steps) }
   Reallocation { offset, steps, copied: 0 }

@@ -74,6 +74,22 @@ before='size = span - header_size'
 rejects other-route 'if @memory.contents(0, 4) == "free" { return none }'
 rejects other-route 'var second = Meter.new()' '_ = @tag_of(block, edit second)'
 
+# The claims in proofs/counted_calls.stet reach all five calls. Here's a line from each.
+file=flightalloc.stet
+for before in \
+  'Allocation { offset: offset_of(block), steps: meter.steps }' \
+  'SizedAllocation { offset: block.offset, size, steps: block.steps }' \
+  '@blocks.give_back(block_at(offset), edit meter)' \
+  'if not @blocks.resize(block_at(offset), size, edit meter) {' \
+  'Reallocation { offset, steps, copied: 0 }'
+do
+  for made in 'Word.new(0)' 'WordArray<2>.new(0)' 'WordList.new(0, 0)' 'Memory.new(0)' 'Meter.new()'
+  do
+    rejects other-route "_ = $made"
+  done
+  rejects other-route '_ = @blocks.contents(8)'
+done
+
 # A `require` may run, but a claim can't count the calls that it makes.
 file=heap/live_map.stet before='require offset < @limit(), offset % alignment == 0'
 helper='fn LiveMap.first(self, take meter: Meter) -> u32 { @words.get(0, edit meter) }'
