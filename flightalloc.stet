@@ -6,12 +6,13 @@ pub module
 part proofs/arena, proofs/counted_calls
 
 import ./heap/blocks {
-  Blocks, bytes_are_kept, first_block_is_at_zero, gap_is_in_a_free_block, read_block, start_alike,
-  start_is_kept, stretch_ends_at_used_block, unused_arena_is_one_block, used_block_is_inside,
+  Blocks, bytes_are_kept, first_block_is_at_zero, gap_is_in_a_free_block, read_block, search_steps,
+  start_alike, start_is_kept, stretch_ends_at_used_block, top_block_steps,
+  unused_arena_is_one_block, used_block_is_inside,
 }
 import ./heap/counted { Memory, Meter, Word, WordArray, WordList, steps_taken }
 import ./heap/layout { Block, block_at, header_size, is_free, min_span, offset_of, span_in }
-import ./heap/live_map { LiveMap }
+import ./heap/live_map { LiveMap, marking_steps }
 import ./heap/size_class { alignment }
 
 // The most steps that a call can take, whatever the arena's size or state, and even if it's
@@ -21,6 +22,10 @@ pub const allocate_ceiling = 31
 pub const release_ceiling = 32
 pub const resize_ceiling = 24
 pub const reallocate_ceiling = 67
+
+// When `allocate_up_to` settles for less, it has searched in vain, and then takes the top block and
+// marks it live. All three together fit the ceiling of one allocation.
+claim search_steps + top_block_steps + marking_steps <= allocate_ceiling
 
 // An arena's size in bytes. It has room for at least one block, and its offsets fit in 32 bits.
 pub type Capacity = Int
@@ -32,6 +37,12 @@ pub unique type Arena { blocks: Blocks, live: LiveMap } where blocks.capacity() 
   // `bytes`.
   claim @blocks.is_settled()
   claim every block: Int { @live.marks(block + header_size) == @blocks.is_used(block) }
+
+  // No call changes the capacity, and one that's refused changes nothing at all.
+  claim every pub method except [bytes] { @capacity() == (old self).capacity() }
+  claim every pub method except [bytes] {
+    if fails { identical(self, old self) }
+  }
 
 // A new block's offset, which is a multiple of 8, and the steps that it took to allocate.
 pub data Allocation { offset: Int, steps: Int }
@@ -82,61 +93,28 @@ pub inline fn Arena.new(capacity: Capacity) -> Arena {
 // The arena's size in bytes. An empty arena has room for one block of 8 bytes less than this.
 pub fn Arena.capacity(self) -> Size { @blocks.capacity() }
 
+// The five calls that change an arena follow. The terms in their claims are defined at the end of
+// this file, and proofs/counted_calls.stet keeps them from getting around the count of steps. Their
+// last four claims are repeated because Stet doesn't allow those in `claim every pub method`.
+
 // Takes a block of `size` bytes, which may be 0. The bytes aren't cleared. A size that's negative
 // or too large is refused, so this takes any Int, where converting to a Size could panic.
 pub inline fn Arena.allocate(edit self, size: Int) -> Allocation fails NoRoom {
-  claim if succeeds {
-    result.steps == steps_taken() and result.steps <= allocate_ceiling
-  }
-
-  claim if fails NoRoom(refusal) {
-    refusal.steps == steps_taken() and refusal.steps <= allocate_ceiling
-  }
-
-  claim if fails { identical(self, old self) }
-
-  // A refusal has the size as it was given. One that could never fit is refused in no steps.
   spec could_fit = 0 <= size <= (old self).capacity() - 8
+  claim if succeeds { is_true_count(result.steps, allocate_ceiling) }
+  claim if succeeds { @has_added_block(old self, result.offset, size) }
+  claim @keeps_blocks(old self) by { blocks_are_kept(old self, self) }
+
+  // A size that could never fit is refused in no steps. An empty arena has room for any other.
   claim if succeeds { could_fit }
+  claim if fails NoRoom(refusal) { is_true_count(refusal.steps, allocate_ceiling) }
   claim if fails NoRoom(refusal) { refusal.size == size and (could_fit or refusal.steps == 0) }
-
-  // No other is refused while a free block is 1/32 larger than the one that it needs, or while
-  // there's that much room between live blocks. An empty arena has room for all that fits.
-  spec needed = max(16, (size + 15) / 8 * 8)
-  claim if fails and size >= 0 { @survey().largest_free_block * 32 < needed * 33 }
-  claim if fails and size >= 0 {
-    every start: Int {
-      every end: Int {
-        if @has_gap(start, end) { (end - start) * 32 < needed * 33 }
-      }
-    }
-  }
-
+  claim if fails and size >= 0 { @may_refuse(size) }
   claim if (old self).is_empty() { succeeds == could_fit }
 
   // `allocate_up_to` goes on from a refusal, with the steps that are left, to a list's first block.
-  claim if fails NoRoom(refusal) { 0 <= refusal.steps <= 10 }
-  claim if fails and size >= 0 { @blocks.has_no_head_for(needed) }
-
-  // The block is new, and lends as many bytes as were asked for.
-  claim if succeeds {
-    not (old self).is_live(result.offset) and @bytes(result.offset)?.size == size
-  }
-
-  // Every block that was live holds what it did.
-  claim @capacity() == (old self).capacity()
-  claim every other: Int {
-    if (old self).is_live(other) { @keeps_block(old self, other) }
-  } by {
-    block_is_kept(old self, self, other)
-  }
-
-  // The new block is live, and every other offset is as live as it was.
-  claim if succeeds {
-    every other: Int {
-      @is_live(other) == (other == result.offset or (old self).is_live(other))
-    }
-  }
+  claim if fails NoRoom(refusal) { 0 <= refusal.steps <= search_steps }
+  claim if fails and size >= 0 { @blocks.has_no_head_for(span_needed(size)) }
 
   claim never panics
   claim terminates
@@ -155,15 +133,17 @@ pub inline fn Arena.allocate(edit self, size: Int) -> Allocation fails NoRoom {
 // Takes the block that `allocate` would, or else a smaller one, which is all of a free block that's
 // within 1/32 of the largest. It's only refused if the size is negative or no block is free.
 pub inline fn Arena.allocate_up_to(edit self, size: Int) -> SizedAllocation fails NoRoom {
-  claim if succeeds {
-    result.steps == steps_taken() and result.steps <= allocate_ceiling
-  }
+  spec largest = (old self).survey().largest_free_block
+  claim if succeeds { is_true_count(result.steps, allocate_ceiling) }
+  claim if succeeds { 0 <= result.size <= size }
+  claim if succeeds { @has_added_block(old self, result.offset, result.size) }
+  claim @keeps_blocks(old self)
 
+  // Any free block will do for a size of 0 or more.
+  claim fails == (size < 0 or largest == 0)
   claim if fails NoRoom(refusal) {
-    refusal.steps == steps_taken() and refusal.steps <= allocate_ceiling and refusal.size == size
+    is_true_count(refusal.steps, allocate_ceiling) and refusal.size == size
   }
-
-  claim if fails { identical(self, old self) }
 
   // It first asks `allocate` for the whole size, and gives that block if there is one.
   claim Arena.allocate.calls.size == 1
@@ -174,36 +154,12 @@ pub inline fn Arena.allocate_up_to(edit self, size: Int) -> SizedAllocation fail
     }
   }
 
-  // Any free block will do for a size of 0 or more.
-  spec largest = (old self).survey().largest_free_block
-  claim fails == (size < 0 or largest == 0)
-
-  // The block is new, and lends the size that's returned, which is no more than was asked for.
-  claim if succeeds { 0 <= result.size <= size }
-  claim if succeeds {
-    not (old self).is_live(result.offset) and @bytes(result.offset)?.size == result.size
-  }
-
   // It only falls short where `allocate` may refuse. Then it's all of a free block, and none was
   // 1/32 larger.
-  spec needed = max(16, (size + 15) / 8 * 8)
   claim if succeeds and result.size < size {
-    largest * 32 < needed * 33
+    largest * 32 < span_needed(size) * 33
       and (old self).has_free_block(result.offset - 8, result.size + 8)
       and largest * 32 < (result.size + 8) * 33
-  }
-
-  // Every block that was live holds what it did.
-  claim @capacity() == (old self).capacity()
-  claim every other: Int {
-    if (old self).is_live(other) { @keeps_block(old self, other) }
-  }
-
-  // The new block is live, and every other offset is as live as it was.
-  claim if succeeds {
-    every other: Int {
-      @is_live(other) == (other == result.offset or (old self).is_live(other))
-    }
   }
 
   claim never panics
@@ -221,12 +177,8 @@ pub inline fn Arena.allocate_up_to(edit self, size: Int) -> SizedAllocation fail
 
 // Settles for less than a size that was refused. `spent` is the steps that the refusal took.
 inline fn Arena.allocate_less(edit self, size: Int, spent: Int) -> SizedAllocation {
-  proved require 0 <= spent <= allocate_ceiling
-  claim every other: Int {
-    if (old self).is_live(other) { @keeps_block(old self, other) }
-  } by {
-    block_is_kept(old self, self, other)
-  }
+  proved require 0 <= spent <= search_steps
+  claim @keeps_blocks(old self) by { blocks_are_kept(old self, self) }
 
   var meter = start_count()
   (block, given) = @blocks.take_top_block(edit meter)
@@ -240,11 +192,7 @@ inline fn Arena.allocate_less(edit self, size: Int, spent: Int) -> SizedAllocati
 pub inline fn Arena.release(edit self, offset: Int) -> Int fails NotLive {
   claim if succeeds { result == steps_taken() }
   claim if succeeds { 0 <= result <= release_ceiling }
-  claim if fails NotLive(refusal) {
-    refusal.steps == steps_taken() and refusal.steps <= release_ceiling
-  }
-
-  claim if fails { identical(self, old self) }
+  claim if fails NotLive(refusal) { is_true_count(refusal.steps, release_ceiling) }
 
   // Only a live block is released, and it's the only one that stops being live.
   claim succeeds == (old self).is_live(offset)
@@ -252,13 +200,7 @@ pub inline fn Arena.release(edit self, offset: Int) -> Int fails NotLive {
     @is_live(other) == (other != offset and (old self).is_live(other))
   }
 
-  // Every block that's still live holds what it did.
-  claim @capacity() == (old self).capacity()
-  claim every other: Int {
-    if @is_live(other) { @keeps_block(old self, other) }
-  } by {
-    block_is_kept(old self, self, other)
-  }
+  claim @keeps_other_blocks(old self, offset) by { blocks_are_kept(old self, self) }
 
   claim never panics
   claim terminates
@@ -274,38 +216,26 @@ pub inline fn Arena.release(edit self, offset: Int) -> Int fails NotLive {
 // Changes a live block's size where it stands, and returns the steps that took. It accepts any size
 // from 0 to `resize_limit`, so a block can always shrink. The bytes that it gains aren't cleared.
 pub inline fn Arena.resize(edit self, offset: Int, size: Int) -> Int fails NotLive | NoRoom {
-  claim if succeeds { result == steps_taken() and result <= resize_ceiling }
-  claim if fails NotLive(refusal) {
-    refusal.steps == steps_taken() and refusal.steps <= 1 and refusal.offset == offset
-  }
+  claim if succeeds { is_true_count(result, resize_ceiling) }
 
-  claim if fails NoRoom(refusal) {
-    refusal.steps == steps_taken() and refusal.steps <= 3 and refusal.size == size
-  }
-
-  claim if fails { identical(self, old self) }
+  // A refusal has only checked the offset and read two headers, so `reallocate` has steps to move.
+  claim if fails NotLive(refusal) { is_true_count(refusal.steps, 1) and refusal.offset == offset }
+  claim if fails NoRoom(refusal) { is_true_count(refusal.steps, 3) and refusal.size == size }
 
   // Only a live block is resized, to any size from 0 to its limit.
   claim (fails NotLive) == (not (old self).is_live(offset))
   claim succeeds == (old self).fits_in_place(offset, size)
 
   // It lends the new size, and holds what it did up to the smaller size.
+  claim if succeeds { @has_freed_rest(old self, offset, size) }
   claim if succeeds {
     @bytes(offset)?.size == size and @keeps_start(offset, old self, offset)
   } by {
     resized_block_is_kept(old self, self, offset)
   }
 
-  claim if succeeds { @has_freed_rest(old self, offset, size) }
-
-  // Every offset is as live as it was, and every other block holds what it did.
-  claim @capacity() == (old self).capacity()
   claim every other: Int { @is_live(other) == (old self).is_live(other) }
-  claim every other: Int {
-    if other != offset and @is_live(other) { @keeps_block(old self, other) }
-  } by {
-    block_is_kept(old self, self, other)
-  }
+  claim @keeps_other_blocks(old self, offset) by { blocks_are_kept(old self, self) }
 
   claim never panics
   claim terminates
@@ -350,45 +280,25 @@ pub inline fn Arena.resize_limit(self, offset: Int) -> Int? {
 // Resizes a live block if it can, and otherwise moves it to a new block and releases the old one.
 // A move takes time in proportion to the bytes that it copies, which the steps don't count.
 pub fn Arena.reallocate(edit self, offset: Int, size: Int) -> Reallocation fails NotLive | NoRoom {
-  claim if succeeds {
-    result.steps == steps_taken() and result.steps <= reallocate_ceiling
-  }
-
+  claim if succeeds { is_true_count(result.steps, reallocate_ceiling) }
   claim if fails NotLive(refusal) {
-    refusal.steps == steps_taken()
-      and refusal.steps <= reallocate_ceiling
-      and refusal.offset == offset
+    is_true_count(refusal.steps, reallocate_ceiling) and refusal.offset == offset
   }
 
   claim if fails NoRoom(refusal) {
-    refusal.steps == steps_taken() and refusal.steps <= reallocate_ceiling and refusal.size == size
+    is_true_count(refusal.steps, reallocate_ceiling) and refusal.size == size
   }
 
-  claim if fails { identical(self, old self) }
+  // A live block is only refused on the same terms as an allocation.
   claim (fails NotLive) == (not (old self).is_live(offset))
+  claim if fails NoRoom and size >= 0 { @may_refuse(size) }
 
   // A block that fits where it stands is resized. Any other moves to an offset that wasn't live.
   spec stays = (old self).fits_in_place(offset, size)
-  claim if stays {
-    succeeds
-      and result.offset == offset
-      and result.copied == 0
-      and @has_freed_rest(old self, offset, size)
-  }
-
+  claim if stays { succeeds and result.offset == offset and result.copied == 0 }
+  claim if stays { @has_freed_rest(old self, offset, size) }
   claim if succeeds and not stays {
     not (old self).is_live(result.offset) and result.copied == (old self).bytes(offset)?.size
-  }
-
-  // A move is refused on the same terms as an allocation.
-  spec needed = max(16, (size + 15) / 8 * 8)
-  claim if fails NoRoom and size >= 0 { @survey().largest_free_block * 32 < needed * 33 }
-  claim if fails NoRoom and size >= 0 {
-    every start: Int {
-      every end: Int {
-        if @has_gap(start, end) { (end - start) * 32 < needed * 33 }
-      }
-    }
   }
 
   // The block lends the new size, and holds what it did up to the smaller size.
@@ -396,16 +306,12 @@ pub fn Arena.reallocate(edit self, offset: Int, size: Int) -> Reallocation fails
     @bytes(result.offset)?.size == size and @keeps_start(result.offset, old self, offset)
   }
 
-  // A move releases the old offset. Every other block is still live, and holds what it did.
-  claim @capacity() == (old self).capacity()
+  // A move releases the old offset, and no other.
+  claim @keeps_other_blocks(old self, offset)
   claim if succeeds {
     every other: Int {
       @is_live(other) == (other == result.offset or (other != offset and (old self).is_live(other)))
     }
-  }
-
-  claim every other: Int {
-    if other != offset and (old self).is_live(other) { @keeps_block(old self, other) }
   }
 
   claim never panics
@@ -543,6 +449,47 @@ pub fn Arena.survey(self) -> Survey {
 
 // The claims are written in these terms, which are never compiled.
 
+// These are the steps that the call really took, and they're within the ceiling.
+spec fn is_true_count(steps: Int, ceiling: Int) -> Bool {
+  steps == steps_taken() and steps <= ceiling
+}
+
+// What a block of this size takes, with its header and padding. The code has `span_for` in
+// heap/layout.stet, and the two are kept apart so that one slip can't change both.
+spec fn span_needed(size: Int) -> Int { max(16, (size + 15) / 8 * 8) }
+
+// No free block is 1/32 larger than the one that this size needs, and nor is any gap between live
+// blocks.
+spec fn Arena.may_refuse(self, size: Int) -> Bool {
+  needed = span_needed(size)
+  @survey().largest_free_block * 32 < needed * 33 and every start: Int {
+    every end: Int {
+      if @has_gap(start, end) { (end - start) * 32 < needed * 33 }
+    }
+  }
+}
+
+// This block is new, and lends this size. Every other offset is as live as it was.
+spec fn Arena.has_added_block(self, before: Arena, offset: Int, size: Int) -> Bool {
+  not before.is_live(offset) and @bytes(offset)?.size == size and every other: Int {
+    @is_live(other) == (other == offset or before.is_live(other))
+  }
+}
+
+// Every block that was live still is, and holds what it did.
+spec fn Arena.keeps_blocks(self, before: Arena) -> Bool {
+  every offset: Int {
+    if before.is_live(offset) { @keeps_block(before, offset) }
+  }
+}
+
+// The same, of every block but the one at `offset`.
+spec fn Arena.keeps_other_blocks(self, before: Arena, offset: Int) -> Bool {
+  every other: Int {
+    if other != offset and before.is_live(other) { @keeps_block(before, other) }
+  }
+}
+
 pub spec fn Arena.is_empty(self) -> Bool {
   every offset: Int { not @is_live(offset) }
 }
@@ -571,7 +518,7 @@ pub spec fn Arena.has_room_up_to(self, offset: Int, end: Int) -> Bool {
 // one free block, or padding if it's under 16 bytes.
 spec fn Arena.has_freed_rest(self, before: Arena, offset: Int, size: Int) -> Bool {
   block = offset - header_size
-  @blocks.has_freed_rest(block, max(16, (size + 15) / 8 * 8), before.blocks.stretch_at(block))
+  @blocks.has_freed_rest(block, span_needed(size), before.blocks.stretch_at(block))
 }
 
 // No live block comes near these bytes. One takes 8 bytes before its offset, and at most 16 after

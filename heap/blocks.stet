@@ -15,6 +15,14 @@ import ./size_class { Class, Span, alignment, class_count, class_of, compare_spa
 import ./table { Table, absent }
 import ./tiling { Tiling, every_byte_is_in_a_block, merged_covers, recut_covers, split_covers }
 
+// The most steps that a search for a free block takes, whether or not it finds one. That's 3 to try
+// the first block of the request's own class, 5 to find a higher class, and 2 to read its first.
+pub const search_steps = 3 + 5 + 2
+
+// The most that `take_top_block` takes. That's 4 to find the highest class, 2 to read its first
+// block, 6 to unlist that, 2 to clear the next block's flag, and 2 to write the header.
+pub const top_block_steps = 4 + 2 + 6 + 2 + 2
+
 // A block is in use if it has a size, and free if it's in a list. Partway through a call it may be
 // neither, and then it's *loose*, and what its words hold doesn't matter.
 pub type Blocks {
@@ -77,9 +85,9 @@ pub inline fn Blocks.take_block(edit self, size: Size, edit meter: Meter) -> Blo
 // Returns a class, its first block and that block's span, which is at least `needed`.
 inline fn Blocks.find_free_block(self, needed: Span, edit meter: Meter) -> (Class, Block, Span)? {
   proved require @is_sound() and needed > 0
-  proved require meter.can_count(10)
+  proved require meter.can_count(search_steps)
   claim never panics
-  claim meter.has_counted(old meter, 10)
+  claim meter.has_counted(old meter, search_steps)
   claim if result is some((class, block, span)) {
     @lists.first(class) == block
       and block != no_block
@@ -117,9 +125,9 @@ inline fn Blocks.find_free_block(self, needed: Span, edit meter: Meter) -> (Clas
 // block behind it may be larger, by under 1/32, but no ceiling could cover a walk to find that.
 pub inline fn Blocks.take_top_block(edit self, edit meter: Meter) -> (Block, Size)? {
   proved require @is_settled()
-  proved require meter.can_count(16)
+  proved require meter.can_count(top_block_steps)
   claim never panics
-  claim meter.has_counted(old meter, 16)
+  claim meter.has_counted(old meter, top_block_steps)
   claim @is_settled() and @keeps_contents(old self)
   claim if result is some((block, size)) {
     (old self).is_head(block)

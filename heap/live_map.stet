@@ -5,6 +5,9 @@ import ./size_class { alignment }
 
 const bytes_per_word = 32 * alignment
 
+// Marking an offset as live or as released reads a word and writes it.
+pub const marking_steps = 2
+
 // A live block's bit is the one that's clear. If the map started as zeros, the system could put off
 // finding its pages until the control loop first touched them.
 pub type LiveMap { words: WordList }
@@ -34,9 +37,9 @@ pub inline fn LiveMap.has(self, offset: Size, edit meter: Meter) -> Bool {
 
 pub inline fn LiveMap.add(edit self, offset: Size, edit meter: Meter) {
   require offset < @limit(), offset % alignment == 0
-  proved require meter.can_count(2)
+  proved require meter.can_count(marking_steps)
   claim never panics
-  claim meter.has_counted(old meter, 2)
+  claim meter.has_counted(old meter, marking_steps)
   claim every other: Int {
     @marks(other) == (other == offset or (old self).marks(other))
   }
@@ -47,9 +50,9 @@ pub inline fn LiveMap.add(edit self, offset: Size, edit meter: Meter) {
 
 // Returns false, and changes nothing, if no live block has this offset.
 pub inline fn LiveMap.remove(edit self, offset: Int, edit meter: Meter) -> Bool {
-  proved require meter.can_count(2)
+  proved require meter.can_count(marking_steps)
   claim never panics
-  claim meter.has_counted(old meter, 2)
+  claim meter.has_counted(old meter, marking_steps)
   claim result == (old self).marks(offset)
   claim every other: Int {
     @marks(other) == (other != offset and (old self).marks(other))

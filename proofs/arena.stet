@@ -1,6 +1,20 @@
 // Lemmas that carry what's proved of the blocks over to the arena's own calls.
 part of flightalloc
 
+// Each live block whose size is unchanged holds what it did.
+proof fn blocks_are_kept(before: Arena, after: Arena) {
+  require after.blocks.keeps_contents(before.blocks)
+
+  claim every offset: Int {
+    block = offset - header_size
+    if before.is_live(offset) and after.blocks.size_in(block) == before.blocks.size_in(block) {
+      after.keeps_block(before, offset)
+    }
+  } by {
+    block_is_kept(before, after, offset)
+  }
+}
+
 proof fn block_is_kept(before: Arena, after: Arena, offset: Int) {
   spec block = offset - header_size
 
