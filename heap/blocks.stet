@@ -1,8 +1,8 @@
 // Cuts the arena into blocks, which are split when they're taken and merged when they're given
 // back.
 //
-// Between calls the blocks are *settled*, and each private helper keeps them *sound*, which allows
-// loose ones. invariant.stet defines both. Every store goes through such a helper.
+// Between calls the blocks are *settled*, and the private helpers keep them *sound*, which allows
+// loose ones. invariant.stet defines both. Every store goes through a helper that claims so.
 part invariant, lemmas
 
 import ./counted { Memory, Meter, other_words_are_kept, same_words_have_same_bytes }
@@ -75,7 +75,7 @@ pub inline fn Blocks.take_block(edit self, size: Size, edit meter: Meter) -> Blo
     @split(block, span, needed, edit meter)
     span = needed
   } else {
-    @keep_whole(block, span, edit meter)
+    @set_next_follows_free(block, span, false, edit meter)
   }
 
   @add_used_block(block, span, size, edit meter)
@@ -151,7 +151,7 @@ pub inline fn Blocks.take_top_block(edit self, edit meter: Meter) -> (Block, Siz
   span = span_in(@tag_of(block, edit meter))
   size = span - header_size
   @unlist_head(class, block, edit meter)
-  @keep_whole(block, span, edit meter)
+  @set_next_follows_free(block, span, false, edit meter)
   @add_used_block(block, span, size, edit meter)
   (block, size)
 }
@@ -253,12 +253,18 @@ pub inline fn Blocks.resize(edit self, block: Block, size: Int, edit meter: Mete
   if spare > 0 { @unlist(u32(Int(block) + span), spare, edit meter) }
   if stretch - needed >= min_span {
     rest = u32(Int(block) + needed)
-    @set_header(block, needed, flags, size, edit meter)
-    if spare == 0 { @flag_next(rest, stretch - needed, edit meter) }
+    @recut_used_block(block, needed, flags, size, edit meter)
+    if spare == 0 {
+      @set_next_follows_free(rest, stretch - needed, true, edit meter)
+    }
+
     @add_free_block(rest, stretch - needed, edit meter)
   } else {
-    if spare > 0 { @keep_whole(u32(Int(block) + span), spare, edit meter) }
-    @set_header(block, stretch, flags, size, edit meter)
+    if spare > 0 {
+      @set_next_follows_free(u32(Int(block) + span), spare, false, edit meter)
+    }
+
+    @recut_used_block(block, stretch, flags, size, edit meter)
   }
 
   true
@@ -334,35 +340,33 @@ inline fn Blocks.split(edit self, block: Block, span: Span, kept: Span, edit met
   @add_free_block(u32(Int(block) + kept), span - kept, edit meter)
 }
 
-// Tells the block after a loose one that it no longer follows a free block.
-inline fn Blocks.keep_whole(edit self, block: Block, span: Span, edit meter: Meter) {
-  proved require @is_sound() and @has_only_loose(block) and @span_at(block) == span
-  proved require @is_followed_as_if_free(block)
-  proved require meter.can_count(2)
-  claim never panics
-  claim meter.has_counted(old meter, 2)
-  claim @is_sound() and @keeps_contents(old self) and @has_flags_if_used(Int(block) + span, 0)
-
-  proof inspect(self, block)
-  proof inspect(self, Int(block) + span)
-  if @block_after(block, span) is some(next) {
-    @set_tag(next, @tag_of(next, edit meter) & ~follows_free_flag, edit meter)
-  }
-}
-
-// Tells the block after a loose one that it's about to follow a free block.
-inline fn Blocks.flag_next(edit self, block: Block, span: Span, edit meter: Meter) {
+// Sets or clears `follows_free_flag` on the block after a loose one, as the loose one is about to
+// be freed or used.
+inline fn Blocks.set_next_follows_free(
+  edit self,
+  block: Block,
+  span: Span,
+  is_set: Bool,
+  edit meter: Meter,
+) {
   proved require @is_sound() and @has_only_loose(block) and @span_at(block) == span
   proved require not @is_listed(Int(block) + span)
   proved require meter.can_count(2)
   claim never panics
   claim meter.has_counted(old meter, 2)
-  claim @is_sound() and @keeps_contents(old self) and @is_followed_as_if_free(block)
+  claim @is_sound() and @keeps_contents(old self)
+  claim if is_set {
+    @is_followed_as_if_free(block)
+  } else {
+    @has_flags_if_used(Int(block) + span, 0)
+  }
 
   proof inspect(self, block)
   proof inspect(self, Int(block) + span)
   if @block_after(block, span) is some(next) {
-    @set_tag(next, @tag_of(next, edit meter) | follows_free_flag, edit meter)
+    tag = @tag_of(next, edit meter)
+    new_tag = if is_set { tag | follows_free_flag } else { tag & ~follows_free_flag }
+    @set_tag(next, new_tag, edit meter)
   }
 }
 
@@ -483,7 +487,7 @@ inline fn Blocks.set_tag(edit self, block: Block, tag: u32, edit meter: Meter) {
   proof only_links_matter(@lists, before.memory, @memory)
 }
 
-// Writes a loose block's header. It doesn't follow a free block, so its tag has no flags.
+// Puts a loose block in use. It doesn't follow a free block, so its tag has no flags.
 inline fn Blocks.add_used_block(
   edit self,
   block: Block,
@@ -500,15 +504,13 @@ inline fn Blocks.add_used_block(
   claim @has_only_changed(old self, block, size)
 
   spec before = self
-  @memory.store(tag_at(block), u32(span), edit meter)
-  @memory.store(size_at(block), u32(size), edit meter)
-  @sizes = proof_only(@sizes.with_entry(block, size))
+  @write_header(block, u32(span), size, edit meter)
   proof only_links_matter(@lists, before.memory, @memory)
 }
 
 // Gives a block that's in use a new span and size. It takes in any loose block that's after it, and
 // what it doesn't need of the two becomes loose.
-inline fn Blocks.set_header(
+inline fn Blocks.recut_used_block(
   edit self,
   block: Block,
   span: Span,
@@ -540,10 +542,8 @@ inline fn Blocks.set_header(
   prove flags == 0 or flags == follows_free_flag
   prove (u32(span) | flags) == span + flags by { cases flags == 0 }
   proof recut_covers(@tiling, @capacity(), block, span, end)
-  @memory.store(tag_at(block), u32(span) | flags, edit meter)
-  @memory.store(size_at(block), u32(size), edit meter)
+  @write_header(block, u32(span) | flags, size, edit meter)
   @tiling = proof_only(@tiling.recut(block, span, end))
-  @sizes = proof_only(@sizes.with_entry(block, size))
   proof only_links_matter(@lists, before.memory, @memory)
   prove @memory.word(block) == span + flags
   prove every other: Int {
@@ -553,6 +553,16 @@ inline fn Blocks.set_header(
   prove every other: Int {
     if @is_listed(other) { @is_sound_free_block(other) }
   }
+}
+
+// Only the two helpers above call this, and they show that the blocks are sound afterward.
+inline fn Blocks.write_header(edit self, block: Block, tag: u32, size: Size, edit meter: Meter) {
+  proved require meter.can_count(2)
+  claim meter.has_counted(old meter, 2)
+
+  @memory.store(tag_at(block), tag, edit meter)
+  @memory.store(size_at(block), u32(size), edit meter)
+  @sizes = proof_only(@sizes.with_entry(block, size))
 }
 
 // Writes a loose block's tag and footer, and lists it. Neither of its neighbours may be free.
