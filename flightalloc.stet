@@ -6,9 +6,9 @@ pub module
 part proofs/arena, proofs/counted_calls
 
 import ./heap/blocks {
-  Blocks, bytes_are_kept, first_block_is_at_zero, gap_is_in_a_free_block, read_block, search_steps,
-  start_alike, start_is_kept, stretch_ends_at_used_block, top_block_steps,
-  unused_arena_is_one_block, used_block_is_inside,
+  Blocks, bytes_are_kept, gap_is_in_a_free_block, read_block, search_steps, start_alike,
+  start_is_kept, stretch_ends_at_used_block, top_block_steps, unused_arena_is_one_block,
+  used_block_is_inside,
 }
 import ./heap/counted { Memory, Meter, Word, WordArray, WordList, steps_taken }
 import ./heap/layout { Block, block_at, header_size, is_free, min_span, offset_of, span_in }
@@ -114,7 +114,7 @@ pub inline fn Arena.allocate(edit self, size: Int) -> Allocation fails NoRoom {
 
   // `allocate_up_to` goes on from a refusal, with the steps that are left, to a list's first block.
   claim if fails NoRoom(refusal) { 0 <= refusal.steps <= search_steps }
-  claim if fails and size >= 0 { @blocks.has_no_head_for(span_needed(size)) }
+  claim if fails and size >= 0 { @blocks.has_no_room_for(span_needed(size)) }
 
   claim never panics
   claim terminates

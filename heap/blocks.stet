@@ -62,9 +62,7 @@ pub inline fn Blocks.take_block(edit self, size: Size, edit meter: Meter) -> Blo
   claim if result is some(block) {
     not (old self).is_used(block) and @has_only_changed(old self, block, size)
   } else {
-    identical(self, old self)
-      and @has_no_room_for(span_for(size))
-      and @has_no_head_for(span_for(size))
+    identical(self, old self) and @has_no_room_for(span_for(size))
   }
 
   needed = span_for(size)
@@ -95,7 +93,7 @@ inline fn Blocks.find_free_block(self, needed: Span, edit meter: Meter) -> (Clas
       and @span_at(block) == span
       and span >= needed
   } else {
-    @has_no_room_for(needed) and @has_no_head_for(needed)
+    @has_no_room_for(needed)
   }
 
   proof open_up(self)

@@ -46,7 +46,9 @@ pub inline fn ClassSet.highest(self, edit meter: Meter) -> Class? {
   claim never panics
   claim meter.has_counted(old meter, 4)
   claim if result is some(found) { @has(found) }
-  claim every higher in (result else -1) + 1..class_count { not @has(higher) }
+  claim every class in 0..class_count {
+    if @has(class) { result is some(found) and class <= found }
+  }
 
   filled_rows = @row_bits.get(edit meter)
   if filled_rows == 0 { return none }

@@ -55,7 +55,9 @@ pub inline fn FreeLists.highest_class(self, edit meter: Meter) -> Class? {
   claim never panics
   claim meter.has_counted(old meter, 4)
   claim if result is some(found) { @is_filled(found) }
-  claim every higher in (result else -1) + 1..class_count { not @is_filled(higher) }
+  claim every class in 0..class_count {
+    if @is_filled(class) { result is some(found) and class <= found }
+  }
 
   @filled.highest(edit meter)
 }

@@ -132,15 +132,6 @@ pub spec fn Blocks.has_freed_rest(self, block: Int, needed: Int, stretch: Int) -
   }
 }
 
-// No free block is 1/32 larger than this span, and the arena isn't one free block that's as large.
-pub spec fn Blocks.has_no_room_for(self, span: Int) -> Bool {
-  every block: Int {
-    if @is_listed(block) {
-      @span_at(block) * 32 < span * 33 and (@span_at(block) < @capacity() or span > @capacity())
-    }
-  }
-}
-
 // No free block is 1/32 larger than this span.
 pub spec fn Blocks.is_nearly_largest(self, span: Int) -> Bool {
   every block: Int {
@@ -148,9 +139,10 @@ pub spec fn Blocks.is_nearly_largest(self, span: Int) -> Bool {
   }
 }
 
-// No list's first block is as large as this span.
-pub spec fn Blocks.has_no_head_for(self, span: Int) -> Bool {
-  every block: Int {
+// What a search for this span shows if it fails: no free block is 1/32 larger, and no list's first
+// block is as large.
+pub spec fn Blocks.has_no_room_for(self, span: Int) -> Bool {
+  @is_nearly_largest(span) and every block: Int {
     if @is_head(block) { @span_at(block) < span }
   }
 }

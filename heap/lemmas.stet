@@ -39,30 +39,7 @@ proof fn inspect(blocks: Blocks, block: Int) {
   claim not blocks.tiling.has(blocks.capacity())
 }
 
-proof fn no_higher_class(blocks: Blocks, span: Int, class: Class) {
-  require blocks.is_sound(), span > 0, is_in_class(span, class)
-  require every higher in class + 1..class_count { not blocks.lists.is_filled(higher) }
-  require blocks.lists.first(class) == no_block or blocks.span_at(blocks.lists.first(class)) < span
-
-  claim blocks.has_no_room_for(span)
-  claim blocks.has_no_head_for(span)
-
-  open_up(blocks)
-  prove every block: Int {
-    if blocks.is_listed(block) {
-      blocks.span_at(block) * 32 < span * 33
-        and (blocks.span_at(block) < blocks.capacity() or span > blocks.capacity())
-    }
-  } by {
-    listed_block_has_head(blocks.lists, blocks.memory, block)
-    compare_spans(span, class, blocks.span_at(block), blocks.lists.class_at(block))
-  }
-
-  prove every block: Int {
-    if blocks.is_head(block) { blocks.span_at(block) < span }
-  }
-}
-
+// Any span in a class that has no filled class above it is within 1/32 of the largest free block.
 proof fn top_class_is_nearly_largest(blocks: Blocks, span: Int, class: Class) {
   require blocks.is_sound(), span > 0, is_in_class(span, class)
   require every higher in class + 1..class_count { not blocks.lists.is_filled(higher) }
@@ -74,6 +51,21 @@ proof fn top_class_is_nearly_largest(blocks: Blocks, span: Int, class: Class) {
   } by {
     listed_block_has_head(blocks.lists, blocks.memory, block)
     compare_spans(span, class, blocks.span_at(block), blocks.lists.class_at(block))
+  }
+}
+
+// If that class's first block is too small as well, then so is every list's.
+proof fn no_higher_class(blocks: Blocks, span: Int, class: Class) {
+  require blocks.is_sound(), span > 0, is_in_class(span, class)
+  require every higher in class + 1..class_count { not blocks.lists.is_filled(higher) }
+  require blocks.lists.first(class) == no_block or blocks.span_at(blocks.lists.first(class)) < span
+
+  claim blocks.has_no_room_for(span)
+
+  open_up(blocks)
+  top_class_is_nearly_largest(blocks, span, class)
+  prove every block: Int {
+    if blocks.is_head(block) { blocks.span_at(block) < span }
   }
 }
 
@@ -200,19 +192,15 @@ pub proof fn read_block(blocks: Blocks, block: Int) {
   }
 }
 
-pub proof fn first_block_is_at_zero(blocks: Blocks) {
-  require blocks.is_settled()
-
-  claim blocks.has(0) and min_span <= blocks.capacity() and blocks.capacity() % alignment == 0
-  claim every block: Int {
-    if blocks.is_listed(block) { block >= 0 and blocks.span_at(block) <= blocks.capacity() }
-  }
-}
-
 pub proof fn unused_arena_is_one_block(blocks: Blocks) {
   require blocks.is_settled(), every block: Int { not blocks.is_used(block) }
 
-  claim blocks.is_listed(0) and blocks.span_at(0) == blocks.capacity()
+  claim blocks.is_head(0) and blocks.span_at(0) == blocks.capacity()
+
+  open_up(blocks)
+  prove blocks.is_listed(0) and blocks.span_at(0) == blocks.capacity()
+  listed_block_has_head(blocks.lists, blocks.memory, 0)
+  head_is_listed(blocks.lists, blocks.memory, blocks.lists.class_at(0))
 }
 
 // No space is lost: a stretch that no used block comes near is all in one free block.

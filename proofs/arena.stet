@@ -65,9 +65,7 @@ proof fn facts_about_room(arena: Arena) {
     if blocks.is_listed(block) { block >= 0 and blocks.span_at(block) <= blocks.capacity() }
   }
 
-  claim if arena.is_empty() {
-    blocks.is_listed(0) and blocks.span_at(0) == blocks.capacity()
-  } by {
+  claim if arena.is_empty() { blocks.is_head(0) and blocks.span_at(0) == blocks.capacity() } by {
     prove every block: Int { not blocks.is_used(block) } by { used_block_is_live(arena, block) }
 
     // Free blocks are never neighbours, so with none in use there's only one.
