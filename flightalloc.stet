@@ -207,6 +207,7 @@ pub inline fn Arena.release(edit self, offset: Int) -> Int fails NotLive {
   claim never allocates
   claim never frees
 
+  // The map tests the offset itself, by a wider range than `check_live`'s. See the comment there.
   var meter = start_count()
   if not @live.remove(offset, edit meter) { fail NotLive { offset, steps: meter.steps } }
   @blocks.give_back(block_at(offset), edit meter)
@@ -370,6 +371,12 @@ pub inline fn Arena.is_live(self, offset: Int) -> Bool {
   @check_live(offset, edit meter)
 }
 
+// Only reads the map for an offset at which the smallest block would fit. That range also shows
+// that the block's header is in the arena, which saves bounds checks in `bytes` and `resize`.
+//
+// `release` reads the map wherever `LiveMap.has_bit_for` allows, which is a wider range. Merging
+// the two would change the steps that callers see: an offset that's only in the wider one, such as
+// 0, is refused in 1 step by `release`, and in none by `resize`.
 inline fn Arena.check_live(self, offset: Int, edit meter: Meter) -> Bool {
   proved require meter.can_count(1)
   claim never panics

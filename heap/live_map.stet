@@ -58,7 +58,7 @@ pub inline fn LiveMap.remove(edit self, offset: Int, edit meter: Meter) -> Bool 
     @marks(other) == (other != offset and (old self).marks(other))
   }
 
-  if not @covers(offset) { return false }
+  if not @has_bit_for(offset) { return false }
   index = offset / bytes_per_word
   bits = @words.get(index, edit meter)
   if (bits & bit_for(offset)) != 0 { return false }
@@ -66,7 +66,9 @@ pub inline fn LiveMap.remove(edit self, offset: Int, edit meter: Meter) -> Bool 
   true
 }
 
-inline fn LiveMap.covers(self, offset: Int) -> Bool {
+// The map is made of whole words, so it has bits for 0 and for some offsets past the arena's end.
+// `Arena.check_live` tests a narrower range, and says why the two are kept apart.
+inline fn LiveMap.has_bit_for(self, offset: Int) -> Bool {
   offset >= 0 and offset % alignment == 0 and offset / bytes_per_word < @words.size()
 }
 
