@@ -1,14 +1,11 @@
-// Keeps the blocks that tasks hold, by the tick at which each is due to be released or doubled. The
-// ticks share one pool of entries, so its size follows the blocks that are held, and it stays in
-// the cache.
+// Keeps items by the tick at which each is due. The ticks share one pool of entries, so its size
+// follows the number of items that are waiting, and it stays in the cache.
 
 // The calendar wraps around after this many ticks.
 pub const calendar_size = 1 << 14
 
-// A block that a task holds, and the part of the noise that it should still contain.
-pub data Held { offset: u32, start: u32, size: u32 }
-
-// A position in the pool. An arena has too few blocks for the last one to be needed.
+// A position in the pool. The flight has at most an item for each block, so it never needs the
+// last.
 type Link = u32
 
 const no_entry: Link = 0xffff_ffff
@@ -37,7 +34,7 @@ pub inline fn Calendar.push(edit self, tick: Int, item: Item) {
   }
 }
 
-// Removes the newest block that's due at this tick.
+// Removes the newest item that's due at this tick.
 pub inline fn Calendar.pop(edit self, tick: Int) -> Item? {
   require tick >= 0
 

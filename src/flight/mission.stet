@@ -2,7 +2,7 @@
 // and lifetimes. Every block is filled when it's taken, and checked when it's released.
 import flightalloc { Capacity, Survey }
 import random
-import ./calendar { Calendar, Held, calendar_size }
+import ./calendar { Calendar, calendar_size }
 import ./quadcopter { Leg, Quadcopter, reading_size, ticks_per_second }
 import ./recorder { Record, Recorder }
 
@@ -34,6 +34,9 @@ pub data Outcome {
   // The arena once everything has been released.
   at_end: Survey,
 }
+
+// A block that a task holds, and the part of the noise that it should still contain.
+data Held { offset: u32, start: u32, size: u32 }
 
 // A block that's waiting to be doubled, and the tick at which it's due to be released.
 data Doubling { held: Held, due: Int }
@@ -115,40 +118,40 @@ fn Mission.release_reading(edit self) {
 // A task that's refused a block does without it.
 fn Mission.run(edit self, task: Task, tick: Int) {
   if tick % task.period != 0 or @quadcopter.height() < task.height { return }
-  if @resizes and task is :camera | :map {
-    for _ in 0..task.blocks { @take_to_resize(task, tick) }
-    return
-  }
-
   for _ in 0..task.blocks {
     size = @rng.between(task.sizes.0, task.sizes.1)
-    start = @rng.below(noise_size - size)
-    due = tick + @rng.between(task.lives.0, task.lives.1)
-    offset = @recorder.store(@noise[start..start + size]) else continue
-    @calendar.push(due, Held { offset: u32(offset), start: u32(start), size: u32(size) })
+    match task {
+      :camera if @resizes => @take_and_trim(task, size, tick)
+      :map if @resizes => @take_to_double(task, size, tick)
+      else => @take_to_keep(task, size, tick)
+    }
   }
 }
 
-// Takes a camera frame and trims it, or a map block that will be doubled. It's apart from `run` so
-// that the small, frequent blocks don't pay for it.
-fn Mission.take_to_resize(edit self, task: Task, tick: Int) {
-  size = @rng.between(task.sizes.0, task.sizes.1)
-  (taken, largest) = if task is :camera {
-    (raw_frame_size, raw_frame_size)
-  } else {
-    (size, 2 * size)
-  }
+// It's inline because nearly every block is one of these.
+inline fn Mission.take_to_keep(edit self, task: Task, size: Int, tick: Int) {
+  (held, life) = @take_block(task, size, largest: size) else return
+  @calendar.push(tick + life, held)
+}
 
+fn Mission.take_and_trim(edit self, task: Task, size: Int, tick: Int) {
+  (raw, life) = @take_block(task, raw_frame_size, largest: raw_frame_size) else return
+  @recorder.trim(raw.offset, size)
+  @calendar.push(tick + life, Held { ..raw, size: u32(size) })
+}
+
+fn Mission.take_to_double(edit self, task: Task, size: Int, tick: Int) {
+  (held, life) = @take_block(task, size, largest: 2 * size) else return
+  @doublings.push(tick + life / 2, Doubling { held, due: tick + life })
+}
+
+// Takes a block, and fills it from a place in the noise with room to grow to `largest` bytes.
+// Returns it with its life in ticks, or none if it's refused.
+inline fn Mission.take_block(edit self, task: Task, size: Int, largest: Int) -> (Held, Int)? {
   start = @rng.below(noise_size - largest)
   life = @rng.between(task.lives.0, task.lives.1)
-  offset = @recorder.store(@noise[start..start + taken]) else return
-  held = Held { offset: u32(offset), start: u32(start), size: u32(size) }
-  if task is :camera {
-    @recorder.trim(offset, size)
-    @calendar.push(tick + life, held)
-  } else {
-    @doublings.push(tick + life / 2, Doubling { held, due: tick + life })
-  }
+  offset = try @recorder.store(@noise[start..start + size])
+  (Held { offset: u32(offset), start: u32(start), size: u32(size) }, life)
 }
 
 // Only a block's new half is filled, so its release still checks what the old half kept. One that's
