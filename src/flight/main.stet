@@ -4,7 +4,7 @@ import flightalloc {
 }
 import ./mission { Outcome }
 import ./quadcopter { ticks_per_second }
-import ./recorder { Costs }
+import ./recorder { Costs, Record }
 
 // Flies a simulated quadcopter, and reports the allocator's worst cost and the space it wasted.
 data Options {
@@ -24,62 +24,75 @@ fn main() -> u8 {
   options = cli.read<Options>("flight") catch e { return cli.report(e) }
   outcome =
     mission.fly(options.seconds * ticks_per_second, options.arena, options.seed, options.resize)
-  print_costs(options, outcome)
-  print_space(outcome)
-
-  live = outcome.at_end.live_blocks.with_noun("live block", "live blocks")
-  free = outcome.at_end.free_blocks.with_noun("free block", "free blocks")
-  Console.print("\nDamaged blocks: {outcome.damaged_blocks}")
-  Console.print("After the flight: {live}, {free}")
+  print_opening(options, outcome)
+  print_costs(outcome.record, options.resize)
+  print_space(outcome.record)
+  print_ending(outcome)
   if kept_its_promises(outcome) { 0 } else { 1 }
 }
 
+// One kind of call that the flight makes, and what those calls cost.
+data CallKind { name: Text, costs: Costs, ceiling: Int, needs_resize: Bool = false }
+
+fn call_kinds(record: Record) -> List<CallKind> {
+  [
+    CallKind { name: "allocated", costs: record.allocations, ceiling: allocate_ceiling },
+    CallKind { name: "refused", costs: record.refusals, ceiling: allocate_ceiling },
+    CallKind { name: "released", costs: record.releases, ceiling: release_ceiling },
+    CallKind {
+      name: "resized",
+      costs: record.resizes,
+      ceiling: resize_ceiling,
+      needs_resize: true,
+    },
+    CallKind {
+      name: "reallocated",
+      costs: record.reallocations,
+      ceiling: reallocate_ceiling,
+      needs_resize: true,
+    },
+  ]
+}
+
 fn kept_its_promises(outcome: Outcome) -> Bool {
-  record = outcome.record
-  max(record.allocations.worst, record.refusals.worst) <= allocate_ceiling
-    and record.releases.worst <= release_ceiling
-    and record.resizes.worst <= resize_ceiling
-    and record.reallocations.worst <= reallocate_ceiling
+  call_kinds(outcome.record).all(kind => kind.costs.worst <= kind.ceiling)
     and outcome.damaged_blocks == 0
     and outcome.at_end.live_blocks == 0
     and outcome.at_end.free_blocks == 1
 }
 
-fn print_costs(options: Options, outcome: Outcome) {
-  record = outcome.record
-  requests = record.allocations.calls
-    + record.refusals.calls
-    + record.releases.calls
-    + record.resizes.calls
-    + record.reallocations.calls
+fn print_opening(options: Options, outcome: Outcome) {
+  requests = call_kinds(outcome.record).sum(kind => kind.costs.calls)
   Console.print(
     "Flew for {options.seconds} s, at most {outcome.furthest_off_route.to_fixed(1)} m off its route."
   )
   Console.print(
     "Made {requests.with_commas()} requests of an arena of {options.arena.with_commas()} bytes."
   )
+}
 
-  var rows: List<(Str, Costs, Int)> = [
-    ("allocated", record.allocations, allocate_ceiling),
-    ("refused", record.refusals, allocate_ceiling),
-    ("released", record.releases, release_ceiling),
-  ]
-  if options.resize {
-    rows.push(("resized", record.resizes, resize_ceiling))
-    rows.push(("reallocated", record.reallocations, reallocate_ceiling))
+fn print_costs(record: Record, resize: Bool) {
+  Console.print("\n{cost_table(record, resize)}")
+  if resize {
+    Console.print("Bytes copied: {record.copied_bytes.with_commas()}")
   }
+}
+
+fn cost_table(record: Record, resize: Bool) -> Text {
+  kinds = call_kinds(record).filter(kind => resize or not kind.needs_resize)
 
   // The labels and the counts share this width, so a short label leaves room for a longer count.
   var width = 22
-  for (name, costs, _) in rows {
-    width = max(width, name.size + 1 + costs.calls.with_commas().size)
+  for kind in kinds {
+    width = max(width, kind.name.size + 1 + kind.costs.calls.with_commas().size)
   }
 
-  Console.print("\n{"Steps".pad_end(width - "calls".size)}calls   mean  worst  ceiling")
-  for (name, costs, ceiling) in rows { Console.print(cost_row(name, costs, ceiling, width)) }
-  if options.resize {
-    Console.print("Bytes copied: {record.copied_bytes.with_commas()}")
+  var text = "{"Steps".pad_end(width - "calls".size)}calls   mean  worst  ceiling"
+  for kind in kinds {
+    text.add("\n{cost_row(kind.name, kind.costs, kind.ceiling, width)}")
   }
+
+  text
 }
 
 // `width` is that of the label and the count together.
@@ -96,8 +109,7 @@ fn cost_row(name: Str, costs: Costs, ceiling: Int, width: Int) -> Text {
 // Aligns text to the right. It always starts with a space, even if that takes it past `width`.
 fn field(text: Str, width: Int) -> Text { " {text}".pad_start(width) }
 
-fn print_space(outcome: Outcome) {
-  record = outcome.record
+fn print_space(record: Record) {
   Console.print("\nSpace over the whole flight      bytes")
   Console.print(space_row("arena that was reached", record.high_water, record.high_water))
   Console.print(space_row("most in use at once", record.peak_bytes, record.high_water))
@@ -117,4 +129,11 @@ fn print_space(outcome: Outcome) {
 fn space_row(name: Str, bytes: Int, whole: Int) -> Text {
   share = if whole == 0 { "-" } else { "{(100.0 * F64(bytes) / F64(whole)).to_fixed(1)}%" }
   name.pad_end(24) + field(bytes.with_commas(), 14) + field(share, 8)
+}
+
+fn print_ending(outcome: Outcome) {
+  live = outcome.at_end.live_blocks.with_noun("live block", "live blocks")
+  free = outcome.at_end.free_blocks.with_noun("free block", "free blocks")
+  Console.print("\nDamaged blocks: {outcome.damaged_blocks}")
+  Console.print("After the flight: {live}, {free}")
 }

@@ -1,5 +1,4 @@
 import flightalloc { Survey }
-import ./recorder { Record }
 
 test "a broken promise fails the flight" {
   var outcome = mission.fly(100, 4096, 1)
@@ -36,14 +35,10 @@ fn printed_by(print: fn()) -> List<Text> {
   Console.print.calls[before..].flat_map(call => call.args.t.lines().map(line => "{line}"))
 }
 
-fn outcome_of(record: Record) -> Outcome {
-  Outcome { record, damaged_blocks: 0, furthest_off_route: 0.0, at_end: Survey {} }
-}
-
 // The table of steps, from its heading to its last row.
 fn steps_table(record: Record, resize: Bool) -> Text {
-  lines = printed_by(() => print_costs(Options { resize }, outcome_of(record)))
-  lines[3..lines.size - if resize { 1 } else { 0 }].join("\n")
+  lines = printed_by(() => print_costs(record, resize))
+  lines[1..lines.size - if resize { 1 } else { 0 }].join("\n")
 }
 
 fn record_of_pairs(calls: Int) -> Record {
@@ -140,7 +135,7 @@ test "every row of space splits into its label and two numbers" (drawn: [Digits;
   }
 
   record = Record { peak_bytes: nines(drawn[4]), high_water: nines(drawn[5]), fullest }
-  lines = printed_by(() => print_space(outcome_of(record)))
+  lines = printed_by(() => print_space(record))
   rows = lines.filter(line => not line.is_empty() and not line.starts_with("Space "))
   expect rows.size == 7
   for row in rows {
