@@ -6,87 +6,87 @@ import flightalloc {
 }
 import random
 
-// A stretch of the arena, header and all. It's free if it has no contents.
-data Stretch { start: Int, span: Int, contents: List<u8>? = none }
+// A block of the arena, header and all. It's free if it has no contents.
+data Block { start: Int, span: Int, contents: List<u8>? = none }
 
-type Pair { arena: Arena, stretches: List<Stretch>, rng: random.Rng }
+type Pair { arena: Arena, blocks: List<Block>, rng: random.Rng }
 
 fn Pair.new(capacity: Capacity, seed: Int) -> Pair {
   Pair {
     arena: Arena.new(capacity),
-    stretches: [Stretch { start: 0, span: capacity }],
+    blocks: [Block { start: 0, span: capacity }],
     rng: random.new(seed),
   }
 }
 
 fn Pair.live_offsets(self) -> List<Int> {
-  @stretches.filter(stretch => stretch.contents is not none).map(stretch => stretch.start + 8)
+  @blocks.filter(block => block.contents is not none).map(block => block.start + 8)
 }
 
 fn Pair.allocate(edit self, size: Size) {
-  block = @arena.allocate(size) catch refusal {
+  given = @arena.allocate(size) catch refusal {
     expect refusal.steps <= allocate_ceiling
     expect @may_refuse(size)
     return
   }
 
-  expect block.steps <= allocate_ceiling and block.offset % 8 == 0
-  @place(block.offset, size, [])
+  expect given.steps <= allocate_ceiling and given.offset % 8 == 0
+  @place(given.offset, size, [])
 }
 
 fn Pair.allocate_up_to(edit self, size: Int) {
-  largest = @stretches.filter(other => other.contents is none).map(other => other.span).max()
-  block = @arena.allocate_up_to(size) catch refusal {
+  largest = @blocks.filter(other => other.contents is none).map(other => other.span).max()
+  given = @arena.allocate_up_to(size) catch refusal {
     expect size < 0 or largest is none
     expect refusal.size == size and refusal.steps <= allocate_ceiling
     return
   }
 
-  expect block.steps <= allocate_ceiling and 0 <= block.size <= size
+  expect given.steps <= allocate_ceiling and 0 <= given.size <= size
 
-  // A block that falls short is all of a free stretch, and none is 1/32 larger.
-  if block.size < size {
-    taken = Stretch { start: block.offset - 8, span: block.size + 8 }
-    expect @may_refuse(size) and @stretches.has(taken)
+  // A block that falls short is all of a free block, and none is 1/32 larger.
+  if given.size < size {
+    taken = Block { start: given.offset - 8, span: given.size + 8 }
+    expect @may_refuse(size) and @blocks.has(taken)
     expect largest is some(span) and span * 32 < taken.span * 33
   }
 
-  @place(block.offset, block.size, [])
+  @place(given.offset, given.size, [])
 }
 
 fn Pair.may_refuse(self, size: Int) -> Bool {
   not 0 <= size <= @arena.capacity()
-    or @stretches.all(other => other.contents is not none or other.span * 32 < span_for(size) * 33)
+    or @blocks.all(other => other.contents is not none or other.span * 32 < span_for(size) * 33)
 }
 
-// The arena may choose any free stretch that's large enough.
+// The arena may choose any free block that's large enough.
 fn Pair.place(edit self, offset: Int, size: Size, kept: [u8]) {
-  at = @stretches.find_where(stretch => stretch.start + 8 == offset)
-    else panic("the block isn't at the start of a stretch")
-  expect @stretches[at].contents is none and @stretches[at].span >= span_for(size)
+  at = @blocks.find_where(block => block.start + 8 == offset)
+    else panic("no block starts at that offset")
+  expect @blocks[at].contents is none and @blocks[at].span >= span_for(size)
   @settle(at, size, kept)
 }
 
-// Frees what a block of this size doesn't need of its stretch. The block should begin with `kept`,
-// and the rest of it is filled.
+// Gives the block at this position a size, and frees what it doesn't need. It should begin with
+// `kept`, and the rest of it is filled.
 fn Pair.settle(edit self, at: Int, size: Size, kept: [u8]) {
   needed = span_for(size)
-  rest = @stretches[at].span - needed
+  rest = @blocks[at].span - needed
   if rest >= 16 {
-    @stretches[at].span = needed
-    @stretches.insert(at + 1, Stretch { start: @stretches[at].start + needed, span: rest })
+    @blocks[at].span = needed
+    @blocks.insert(at + 1, Block { start: @blocks[at].start + needed, span: rest })
   }
 
   added = @rng.bytes(size - kept.size)
-  edit bytes = @arena.bytes(@stretches[at].start + 8) else panic("a live block has no bytes")
+  edit bytes = @arena.bytes(@blocks[at].start + 8) else panic("a live block has no bytes")
   bytes[kept.size..].copy_from(added)
-  @stretches[at].contents = concat([kept, added])
+  @blocks[at].contents = concat([kept, added])
 }
 
 fn span_for(size: Size) -> Int { max(16, (size + 15) / 8 * 8) }
 
 fn Pair.find_live(self, offset: Int) -> Int? {
-  @stretches.find_where(other => other.start + 8 == offset and other.contents is not none)
+  @blocks.find_where(other => other.start + 8 == offset and other.contents is not none)
 }
 
 fn Pair.release(edit self, offset: Int) {
@@ -102,11 +102,11 @@ fn Pair.release(edit self, offset: Int) {
 }
 
 fn Pair.free(edit self, offset: Int) {
-  @stretches[@find_live(offset) else panic("a block that isn't live was released")].contents = none
-  for at in reverse 1..@stretches.size {
-    if @stretches[at - 1].contents is none and @stretches[at].contents is none {
-      merged = @stretches.remove(at)
-      @stretches[at - 1].span += merged.span
+  @blocks[@find_live(offset) else panic("a block that isn't live was released")].contents = none
+  for at in reverse 1..@blocks.size {
+    if @blocks[at - 1].contents is none and @blocks[at].contents is none {
+      merged = @blocks.remove(at)
+      @blocks[at - 1].span += merged.span
     }
   }
 }
@@ -138,18 +138,18 @@ fn Pair.resize(edit self, offset: Int, size: Int) {
 
 fn Pair.resize_at(edit self, at: Int, size: Int) {
   expect 0 <= size <= @limit_at(at)
-  if @stretches.get(at + 1) is some(next) and next.contents is none {
-    spare = @stretches.remove(at + 1)
-    @stretches[at].span += spare.span
+  if @blocks.get(at + 1) is some(next) and next.contents is none {
+    spare = @blocks.remove(at + 1)
+    @blocks[at].span += spare.span
   }
 
-  contents = @stretches[at].contents else panic("only a live block is resized")
+  contents = @blocks[at].contents else panic("only a live block is resized")
   @settle(at, size, contents.first_items(size))
 }
 
 fn Pair.reallocate(edit self, offset: Int, size: Int) {
   found = @find_live(offset)
-  block = @arena.reallocate(offset, size) catch e {
+  given = @arena.reallocate(offset, size) catch e {
     match e {
       NotLive(refusal) => {
         expect found is none and refusal.offset == offset and refusal.steps <= reallocate_ceiling
@@ -163,15 +163,15 @@ fn Pair.reallocate(edit self, offset: Int, size: Int) {
     return
   }
 
-  expect block.steps <= reallocate_ceiling
+  expect given.steps <= reallocate_ceiling
   at = found else panic("a block that isn't live was reallocated")
   if size <= @limit_at(at) {
-    expect block.offset == offset and block.copied == 0
+    expect given.offset == offset and given.copied == 0
     @resize_at(at, size)
   } else {
-    contents = @stretches[at].contents else panic("a live block has contents")
-    expect block.copied == contents.size and not @arena.is_live(offset)
-    @place(block.offset, size, contents)
+    contents = @blocks[at].contents else panic("a live block has contents")
+    expect given.copied == contents.size and not @arena.is_live(offset)
+    @place(given.offset, size, contents)
     @free(offset)
   }
 }
@@ -187,31 +187,31 @@ fn Pair.new_size(edit self, offset: Int, bits: Int) -> Int {
   at = @find_live(offset) else return 8
   match @rng.below(3) {
     0 => @rng.below(2 << @rng.below(bits))
-    1 => @stretches[at].span + @rng.between(-40, 16)
+    1 => @blocks[at].span + @rng.between(-40, 16)
     else => @limit_at(at) + @rng.between(-32, 8)
   }
 }
 
-// The block at this position, plus the free one straight after it, less a header.
+// The stretch of the block at this position, which takes in any free one after it, less a header.
 fn Pair.limit_at(self, at: Int) -> Int {
-  spare = if @stretches.get(at + 1) is some(next) and next.contents is none { next.span } else { 0 }
-  @stretches[at].span + spare - 8
+  spare = if @blocks.get(at + 1) is some(next) and next.contents is none { next.span } else { 0 }
+  @blocks[at].span + spare - 8
 }
 
 fn Pair.compare(self) {
   var expected = Survey {}
-  for at, stretch in @stretches {
-    if stretch.contents is some(contents) {
-      expect @arena.bytes(stretch.start + 8) == contents
-      expect @arena.resize_limit(stretch.start + 8) == @limit_at(at)
+  for at, block in @blocks {
+    if block.contents is some(contents) {
+      expect @arena.bytes(block.start + 8) == contents
+      expect @arena.resize_limit(block.start + 8) == @limit_at(at)
       expected.live_blocks += 1
       expected.requested_bytes += contents.size
-      expected.overhead_bytes += stretch.span - contents.size
+      expected.overhead_bytes += block.span - contents.size
     } else {
-      expect @arena.resize_limit(stretch.start + 8) is none
+      expect @arena.resize_limit(block.start + 8) is none
       expected.free_blocks += 1
-      expected.free_bytes += stretch.span
-      expected.largest_free_block = max(expected.largest_free_block, stretch.span)
+      expected.free_bytes += block.span
+      expected.largest_free_block = max(expected.largest_free_block, block.span)
     }
   }
 
@@ -278,48 +278,48 @@ test "any series of calls agrees with the plain list" (units: SmallCapacity, ste
   pair.expect_one_block_once_emptied()
 }
 
-// Generated lists are short, so this one fills the arena and keeps it full and fragmented.
+// Generated lists are short, so the tests below draw their own calls, from `rng`.
+fn long_run(capacity: Capacity, calls: Int, seed: Int, call: fn(edit Pair, edit random.Rng)) {
+  var pair = Pair.new(capacity, seed), rng = random.stream(seed, 1)
+  for _ in 0..calls {
+    call(edit pair, edit rng)
+    pair.compare()
+  }
+
+  pair.expect_one_block_once_emptied()
+}
+
+// This fills the arena, and keeps it full and fragmented.
 test "a long run in a full arena agrees with the plain list" (seed: Int) {
   set_time_limit(120s)
-  var pair = Pair.new(24_008, seed), rng = random.stream(seed, 1)
-  for _ in 0..1000 {
+  long_run(24_008, 1000, seed, (edit pair, edit rng) => {
     match rng.below(10) {
       0..=3 => pair.allocate(rng.below(2 << rng.below(12)))
       4..=5 => pair.allocate(1016 + rng.below(64))  // These share a few classes.
       6..=8 => pair.release_nth(rng.below(1000))
       else => pair.release(rng.below(3100) * 8)
     }
-
-    pair.compare()
-  }
-
-  pair.expect_one_block_once_emptied()
+  })
 }
 
 // The flight's arena, with blocks of every scale up to more than its largest, of 160 KB.
 test "a long run of large blocks agrees with the plain list" (seed: Int) {
   set_time_limit(120s)
-  var pair = Pair.new(4 << 20, seed), rng = random.stream(seed, 1)
-  for _ in 0..200 {
+  long_run(4 << 20, 200, seed, (edit pair, edit rng) => {
     match rng.below(10) {
       0..=1 => pair.allocate(rng.below(2 << rng.below(20)))
       2..=4 => pair.allocate(rng.between(40_000, 160_000))
       5..=6 => pair.allocate(155_000 + rng.below(10_000))  // These share a few classes.
       else => pair.release_nth(rng.below(1000))
     }
-
-    pair.compare()
-  }
-
-  pair.expect_one_block_once_emptied()
+  })
 }
 
 // Sizes change in a full and fragmented arena, of small blocks or of ones like camera frames.
 test "a long run of changing sizes agrees with the plain list" (seed: Int) {
   set_time_limit(120s)
   (capacity, bits, calls) = each((6008, 9, 400), (1 << 19, 18, 40))
-  var pair = Pair.new(capacity, seed), rng = random.stream(seed, 1)
-  for _ in 0..calls {
+  long_run(capacity, calls, seed, (edit pair, edit rng) => {
     offset = pair.nth_offset(rng.below(1000))
     match rng.below(10) {
       0..=2 => pair.allocate(rng.below(2 << rng.below(bits)))
@@ -327,18 +327,13 @@ test "a long run of changing sizes agrees with the plain list" (seed: Int) {
       5..=7 => pair.resize(offset, pair.new_size(offset, bits))
       else => pair.reallocate(offset, pair.new_size(offset, bits))
     }
-
-    pair.compare()
-  }
-
-  pair.expect_one_block_once_emptied()
+  })
 }
 
 test "a long run of settling for less agrees with the plain list" (seed: Int) {
   set_time_limit(120s)
   (capacity, bits, calls) = each((12_008, 11, 300), (1 << 19, 19, 30))
-  var pair = Pair.new(capacity, seed), rng = random.stream(seed, 1)
-  for _ in 0..calls {
+  long_run(capacity, calls, seed, (edit pair, edit rng) => {
     offset = pair.nth_offset(rng.below(1000))
     match rng.below(10) {
       0..=4 => pair.allocate_up_to(rng.below(1 << (bits - rng.below(5))))
@@ -346,11 +341,7 @@ test "a long run of settling for less agrees with the plain list" (seed: Int) {
       8 => pair.resize(offset, pair.new_size(offset, bits))
       else => pair.reallocate(offset, pair.new_size(offset, bits))
     }
-
-    pair.compare()
-  }
-
-  pair.expect_one_block_once_emptied()
+  })
 }
 
 // Random runs seldom come this close to the limit. The only free blocks are one that's just 1/32

@@ -1,5 +1,10 @@
 import ./recorder { damage }
 
+// The survey of an empty arena.
+fn one_free_block(capacity: Int) -> Survey {
+  Survey { free_blocks: 1, free_bytes: capacity, largest_free_block: capacity }
+}
+
 test "the calendar and the noise are large enough for every task" {
   expect Task.all.all(task => 1 <= task.lives.0 and task.lives.1 < calendar_size)
   expect Task.all.all(task => task.sizes.1 < noise_size)
@@ -13,13 +18,12 @@ test "a flight gives everything back unharmed, however short of room it is" {
   expect outcome.damaged_blocks == 0
   expect outcome.record.releases.calls == outcome.record.allocations.calls
   expect (outcome.record.refusals.calls == 0) == (capacity == 1 << 22)
-  expect outcome.at_end
-    == Survey { free_blocks: 1, free_bytes: capacity, largest_free_block: capacity }
+  expect outcome.at_end == one_free_block(capacity)
 }
 
 test "a flight whose surveys all find the arena empty reports it as free" {
   fullest = fly(ticks_per_second, 16, 2).record.fullest
-  expect fullest == Survey { free_blocks: 1, free_bytes: 16, largest_free_block: 16 }
+  expect fullest == one_free_block(16)
 }
 
 test "a damaged block is noticed" {
@@ -137,6 +141,5 @@ test "a flight that changes sizes gives everything back unharmed, however short 
 
   // The log's blocks fill a smaller arena, and leave no room for the map's.
   expect (outcome.record.reallocations.calls > 0) == (capacity >= 1 << 18)
-  expect outcome.at_end
-    == Survey { free_blocks: 1, free_bytes: capacity, largest_free_block: capacity }
+  expect outcome.at_end == one_free_block(capacity)
 }
