@@ -148,7 +148,7 @@ The claims are in flightalloc.stet and proved.stet, and those about size classes
 The build keeps about 50 bounds checks that the proofs show can't fail, and `stet add` lists them as unproved guards, along with the loop in `survey`. A program that writes to a block proves the package's invariant again, which adds about a minute to its first `stet prove`. It can then say `claim never panics` of its own calls. `must not panic` rejects calls that have those checks, such as `allocate`, `release`, `bytes` and `survey`, so use `must only panic explicitly` with that claim, as slow/importer.sh does.
 
 ## What's only tested
-- Each counted access makes one read, write, scan or lookup. heap/counted.tests reads its source, with the `require`s, types and `size` functions that run with it, and fails on anything more, or anything that it doesn't know. It doesn't read machine code, so it wouldn't see the compiler or the standard library make two accesses for one line, such as a `load_le32`.
+- Each counted access makes one read, write, scan or lookup. heap/counted_source.tests reads its source, with the `require`s, types and `size` functions that run with it, and fails on anything more, or anything that it doesn't know. It doesn't read machine code, so it wouldn't see the compiler or the standard library make two accesses for one line, such as a `load_le32`.
 - The machine code of `allocate`, `allocate_up_to`, `release`, `resize`, `resize_limit`, `is_live` and `bytes` has no loop and no call, and at most 500 instructions each. That of `reallocate` has no loop, at most 1,500 instructions, and one call, which copies. test/straight_line.sh reads it, for the machine that the test runs on.
 - All four ceilings can be reached.
 - A block moves to just where `allocate` would put it.
@@ -158,6 +158,6 @@ The build keeps about 50 bounds checks that the proofs show can't fail, and `ste
 - No two fields of a row in the flight's report touch, and its counts of calls line up.
 - Each call gives the same offset, refusal and steps as the untuned allocator in tests/plain_arena.tests.
 
-tests/model.tests makes generated series of calls on both the arena and a plain list of blocks, in arenas of up to 4 MiB and with blocks of up to 1 MiB. It also tries the 1/32 limit at its edge, for blocks of 256 bytes to 2 MiB. tests/same_answers.tests makes the comparison with the untuned allocator. test/uncounted.sh plants uncounted accesses in a copy of the package, and expects the compiler to reject each. test/two_accesses.sh plants extra work in every counted access, and expects heap/counted.tests to catch it. The other scripts in test/ compare the whole flight with its saved report, and work at the top of the largest arena, which takes 4 GiB of memory.
+tests/model.tests makes generated series of calls on both the arena and a plain list of blocks, in arenas of up to 4 MiB and with blocks of up to 1 MiB. It also tries the 1/32 limit at its edge, for blocks of 256 bytes to 2 MiB. tests/same_answers.tests makes the comparison with the untuned allocator. test/uncounted.sh plants uncounted accesses in a copy of the package, and expects the compiler to reject each. test/two_accesses.sh plants extra work in every counted access, and expects heap/counted_source.tests to catch it. The other scripts in test/ compare the whole flight with its saved report, and work at the top of the largest arena, which takes 4 GiB of memory.
 
 `stet test --scripts` doesn't run slow/importer.sh, which proves a program that has added the package. Run it after you change a proof, since it's stricter than `stet prove` is here.

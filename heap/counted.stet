@@ -5,8 +5,8 @@
 // get at a word's value without paying for it, and they're unique, so it can't copy or compare one
 // whole. Two of the same type could still be swapped for free, so an arena has just one of each.
 //
-// The proofs take each access that `steps_taken` lists for one step. counted.tests reads this file,
-// and holds each to its one read, write, scan or lookup.
+// The proofs take each access that `steps_taken` lists for one step. counted_source.tests reads
+// this file, and holds each to its one read, write, scan or lookup.
 
 // The steps that a call has really taken so far, whichever meter they were charged to.
 pub spec fn steps_taken() -> Int {

@@ -9,7 +9,7 @@ copy=$(mktemp -d)
 trap 'rm -r "$copy"' EXIT
 mkdir "$copy/heap"
 cp package.stet "$copy"
-cp heap/counted.tests "$copy/heap"
+cp heap/counted.tests heap/counted_source.tests "$copy/heap"
 cd "$copy"
 status=0
 
@@ -20,7 +20,7 @@ passes() {
     echo "this changed nothing: $1" >&2
     exit 1
   fi
-  verdict=$(stet test heap/counted.tests 2>&1)
+  verdict=$(stet test heap 2>&1)
 }
 
 complain() {
