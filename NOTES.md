@@ -14,17 +14,12 @@
 11. In the flight's report, no two fields of a row ever touch, however large the numbers are.
 
 ## Other rules
-- No list is ever walked. So within rule 6, a request may be refused while a block that only just fits is free, even because of a release: 1,032 bytes fit a lone free block of 1,040, and are refused once one of 1,024 has been released too.
-- `allocate_up_to` gives the block that `allocate` would, in the same steps, and where it has to settle for less, a block within 1/32 of the largest is close enough. It walks no list, however short, even if that cuts a frame that another free block would have held whole. So if blocks that lent 160,000 and then 159,736 bytes are released, a request for 160,000 gets 159,736.
-- A stale offset, or another arena's, releases or resizes whichever live block has that offset now.
-- A request for 0 bytes gets a block of its own, with no bytes.
-- A new block's bytes aren't cleared, and nor are those that a block gains. They may hold what an earlier block did.
-- A block isn't split if less than 16 bytes would be left, so it can have 8 more bytes of padding.
-- A resized block takes what a new block of that size would, and the rest of its stretch becomes one free block at once, or padding if it's under 16 bytes. A block that's resized to 0 stays live.
-- A block never grows backward. So `reallocate` can be refused even though the block and the free one before it would be large enough together.
+- A block within 1/32 of the largest is close enough for `allocate_up_to`, even where that cuts a frame that another free block would have held whole. It walks no list, however short, since the ceiling matters more than those bytes. So if blocks that lent 160,000 and then 159,736 bytes are released, a request for 160,000 gets 159,736.
+- A request for 0 bytes gets a block of its own, with no bytes, and a block that's resized to 0 stays live.
+- A free block isn't split if less than 16 bytes would be left, so a new block can have 8 more bytes of padding. A resized block takes what a new one of that size would.
 - An arena can't be copied. All of its memory is written when it's made, so that no later call is the first to touch a page.
 - The flight's "requests" are its allocations, refusals, releases, resizes and reallocations together. Its "wasted" space is the furthest byte that any block reached, less the most bytes that were in use at once. It surveys the arena four times a simulated second.
 - With `--resize`, a camera frame is in use at its full 160,000 bytes until it's trimmed, and a block that moves counts once, at its new size. The row "refused" is only for allocations. A map block whose doubling is refused isn't tried again, and one that's short of halfway when the flight ends is released as it is.
-- Only the report's column of calls widens, and only for the rows that are printed. Any other number that's too wide for its column pushes the rest of its own row to the right.
+- If a count in a printed row would touch its label, the report's whole column of calls widens by just enough. Any other number that's too wide for its column pushes the rest of its own row to the right.
 - In the flight, a task that's refused a block does without it, and the motors stay as they were if a reading is refused.
 - The flight exits with 1 if a call passed its ceiling, a block was damaged, or the arena didn't end as one free block. Refusals alone don't fail it. A bad option exits with 2.
