@@ -538,7 +538,7 @@ inline fn Blocks.recut_used_block(
   proof open_up(self)
   proof inspect(self, block)
   prove flags == 0 or flags == follows_free_flag
-  prove (u32(span) | flags) == span + flags by { cases flags == 0 }
+  prove (u32(span) | flags) == span + flags
   proof recut_covers(@tiling, @capacity(), block, span, end)
   @write_header(block, u32(span) | flags, size, edit meter)
   @tiling = proof_only(@tiling.recut(block, span, end))

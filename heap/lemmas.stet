@@ -198,9 +198,7 @@ pub proof fn unused_arena_is_one_block(blocks: Blocks) {
   claim blocks.is_head(0) and blocks.span_at(0) == blocks.capacity()
 
   open_up(blocks)
-  prove blocks.is_listed(0) and blocks.span_at(0) == blocks.capacity()
   listed_block_has_head(blocks.lists, blocks.memory, 0)
-  head_is_listed(blocks.lists, blocks.memory, blocks.lists.class_at(0))
 }
 
 // No space is lost: a stretch that no used block comes near is all in one free block.
